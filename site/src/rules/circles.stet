@@ -1,0 +1,86 @@
+// Which groups can be stamped, which of them is the largest, and what they pay.
+import ./cards { Card, Permit }
+
+pub const desk_size = 9
+
+pub type Seat = Int where 0 <= it < desk_size
+
+// A card that's waiting on the desk. Its age is in days.
+pub data Paper { card: Card, seat: Seat, age: Int = 0 }
+
+pub fn Paper.days_left(self) -> Int { @card.term - @age }
+
+// The rule, as the brief words it: every demand in the group is granted by another card in it.
+pub spec fn justifies_itself(group: [Paper]) -> Bool {
+  every paper in group {
+    every demand in paper.card.demands {
+      any other in group { other != paper and other.card.grant == demand }
+    }
+  }
+}
+
+// No card demands its own permit, so whichever card grants a demand is another one.
+pub fn grants(group: [Paper], permit: Permit) -> Bool {
+  group.any(paper => paper.card.grant == permit)
+}
+
+fn is_satisfied(paper: Paper, group: [Paper]) -> Bool {
+  paper.card.demands.all(demand => grants(group, demand))
+}
+
+pub fn can_stamp(group: [Paper]) -> Bool {
+  claim result == (not group.is_empty() and justifies_itself(group))
+  claim if result { group.size >= 2 }  // No card gets through on its own word.
+
+  not group.is_empty() and group.all(paper => is_satisfied(paper, group))
+}
+
+// The permits that the group demands and doesn't grant.
+pub fn missing(group: [Paper]) -> List<Permit> {
+  Permit.all.filter(
+    permit => group.any(paper => paper.card.demands.has(permit)) and not grants(group, permit)
+  )
+}
+
+// Two circles together are also a circle, so the largest one contains all the others. It's what is
+// left after the unsatisfied papers have been set aside, over and over. It may be empty.
+pub fn largest(papers: [Paper]) -> List<Paper> {
+  claim justifies_itself(result)
+  claim result.size <= papers.size and every paper in result { papers.has(paper) }
+  claim every group: List<Paper> {
+    if justifies_itself(group) and is_within(group, papers) { is_within(group, result) }
+  }
+
+  claim terminates
+
+  var kept: List<Paper> = papers
+  loop {
+    satisfied = kept.filter(paper => is_satisfied(paper, kept))
+    if satisfied.size == kept.size { return kept }
+    kept = satisfied
+  }
+}
+
+pub spec fn is_within(group: [Paper], papers: [Paper]) -> Bool {
+  every paper in group { papers.has(paper) }
+}
+
+pub table payout(cards: Int) -> Int {
+  2    => 20
+  3    => 50
+  4    => 100
+  5    => 170
+  6    => 260
+  7    => 380
+  8    => 540
+  9    => 750
+  else => 0
+}
+
+// Stamping two circles together always pays more than stamping them apart.
+claim every first in 2..=desk_size {
+  every second in 2..=desk_size - first { payout(first + second) > payout(first) + payout(second) }
+}
+
+// Each extra card raises what every card in the circle earns.
+claim every size in 2..desk_size { payout(size + 1) * size > payout(size) * (size + 1) }
