@@ -1,0 +1,49 @@
+// The desk, where papers wait, age and expire.
+import ./cards { Card }
+import ./circles { Paper, Seat, desk_size }
+
+// Cards that arrive together sit across from each other, so that the desk fills evenly.
+const seating_order: List<Seat> = [0, 4, 8, 3, 7, 2, 6, 1, 5]
+
+pub type Desk { pub readonly papers: List<Paper> }
+  claim @papers.size <= desk_size
+  claim every paper in @papers { 0 <= paper.age < paper.card.term }
+
+pub fn Desk.new() -> Desk { Desk { papers: [] } }
+
+// The papers that will still be here after the next draw.
+pub fn Desk.lasting(self) -> List<Paper> { @papers.filter(paper => paper.days_left() > 1) }
+
+pub fn Desk.expiring(self) -> List<Paper> { @papers.filter(paper => paper.days_left() <= 1) }
+
+// A full desk still has room if a paper expires as the next card arrives.
+pub fn Desk.has_room(self) -> Bool { @lasting().size < desk_size }
+
+// A day passes, and the card arrives.
+pub fn Desk.receive(edit self, card: Card) {
+  proved require @has_room()
+
+  // Every waiting paper ages by exactly one day, and stays unless that ends its term.
+  claim @papers[..@papers.size - 1]
+    == (old @papers)
+      .filter(paper => paper.age + 1 < paper.card.term)
+      .map(paper => Paper { ..paper, age: paper.age + 1 })
+  claim @papers.last() is some(newest) and newest.card == card and newest.age == 0
+
+  var papers = @lasting().map(paper => Paper { ..paper, age: paper.age + 1 })
+  papers.push(Paper { card, seat: free_seat(papers) })
+  @papers = papers
+}
+
+fn free_seat(papers: [Paper]) -> Seat {
+  free = seating_order.first_where(seat => papers.all(paper => paper.seat != seat))
+  free else panic("a desk with room has a free seat")
+}
+
+pub fn Desk.group(self, ids: [Int]) -> List<Paper> {
+  @papers.filter(paper => ids.has(paper.card.id))
+}
+
+pub fn Desk.clear(edit self, ids: [Int]) {
+  @papers = @papers.filter(paper => not ids.has(paper.card.id))
+}
