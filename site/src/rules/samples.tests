@@ -1,6 +1,7 @@
 // Cards and desks for tests to use.
 import ./cards { Card, Permit }
 import ./circles { Paper }
+import ./game { Game }
 
 // Reads cards such as "dog>fence+moat/3", which grants Dog, demands Fence and Moat, and lasts for
 // three days. Their ids count from 0, and a card with no term lasts for 20 days.
@@ -29,3 +30,13 @@ pub fn seated(cards: [Card]) -> List<Paper> {
 pub fn papers_of(text: Str) -> List<Paper> { seated(cards_of(text)) }
 
 pub fn ids(papers: [Paper]) -> List<Int> { papers.map(paper => paper.card.id) }
+
+// A game of just these cards, after some of them have been drawn.
+pub fn drawn(text: Str, draws: Int) -> Game {
+  var started = Game(cards_of(text))
+  for _ in 0..draws {
+    if not started.play(:draw) { panic("the card can't be drawn") }
+  }
+
+  started
+}

@@ -1,0 +1,43 @@
+import ./samples { cards_of, drawn, ids }
+
+test "stamping clears the group and pays for it, and takes no time" {
+  var game = drawn("dog>fence fence>dog hole>moat noise>dog party>ghost", 4)
+  expect game.play(:stamp([0, 1, 3]))
+  expect (game.score(), game.day, ids(game.desk.papers)) == (50, 4, [2])
+  expect not game.play(:stamp([0, 1, 3]))
+}
+
+test "part of the largest circle can be stamped if it stands by itself" {
+  var game = drawn("dog>fence fence>dog noise>dog", 3)
+  expect not game.play(:stamp([0, 2]))
+  expect not game.play(:stamp([]))
+  expect game.play(:stamp([0, 1, 1, 0]))
+  expect game.score() == 20
+}
+
+test "a card that expires is gone before its partner arrives" {
+  expect drawn("dog>fence/3 hole>moat fence>dog", 3).circle().size == 2
+  late = drawn("dog>fence/2 hole>moat fence>dog", 3)
+  expect late.circle().is_empty() and late.expired == 1
+}
+
+test "a jammed desk refuses a draw until a card is shredded" {
+  var game = drawn("dog>fence ".repeat(10).trim(), 9)
+  expect not game.play(:draw)
+  expect not game.play(:shred(9))
+  expect game.play(:shred(3))
+  expect not game.play(:shred(4))
+  expect game.play(:draw)
+  expect ids(game.desk.papers) == [0, 1, 2, 4, 5, 6, 7, 8, 9] and game.shredded == 1
+}
+
+test "the last circle can still be stamped once the in-tray is empty" {
+  var game = drawn("dog>fence fence>dog", 2)
+  expect not game.is_over() and not game.play(:draw)
+  expect game.play(:stamp([0, 1])) and game.is_over()
+}
+
+test "the unseen cards don't give away their order" {
+  deal = cards_of("dog>fence fence>dog hole>moat")
+  expect Game(deal.reversed()).unseen() == deal
+}
