@@ -1,0 +1,29 @@
+/* The desk is as large as the window's height allows, with the counter beside it. */
+.office {
+  display: grid;
+  grid-template:
+    "desk header" auto
+    "desk counter" 1fr / minmax(0, max(660px, calc((100dvh - 32px) * 1.285))) 360px;
+  justify-content: center;
+  gap: 10px 22px;
+  padding: 16px;
+  outline: none;
+}
+
+header { grid-area: header; display: flex; align-items: center }
+h1 { margin: 0 auto 0 0; font: 700 1.35rem/1.1 var(--font-heading) }
+.desk-area { grid-area: desk }
+.counter { grid-area: counter; display: flex; flex-direction: column; gap: 12px }
+
+@media (max-width: 999px) {
+  .office {
+    display: flex;
+    flex-direction: column;
+    gap: 8px;
+    max-width: 800px;
+    margin: auto;
+    padding: 6px 8px 24px;
+  }
+
+  .counter { display: contents }
+}

@@ -1,0 +1,76 @@
+.desk {
+  container-type: inline-size;
+  padding: clamp(4px, 1vw, 12px);
+  border-radius: 14px;
+  outline: none;
+  background: repeating-linear-gradient(1deg, #6b4327 0 5px, #613b21 5px 7px, #744a2c 7px 13px);
+  box-shadow: 0 10px 24px -8px #3a2410aa, inset 0 1px 0 #ffffff40;
+  user-select: none;
+}
+
+/* --unit is the size on the screen of one unit in layout.stet. */
+.blotter {
+  --unit: calc(100cqw / var(--width));
+  position: relative;
+  height: calc(var(--height) * var(--unit));
+  overflow: clip;
+  border-radius: 8px;
+  background: radial-gradient(ellipse at 50% 42%, #35664f, var(--blotter) 62%, #183429);
+  box-shadow: inset 0 0 18px #0009;
+  font-size: calc(17 * var(--unit));
+}
+
+.place {
+  position: absolute;
+  left: calc((var(--x) - var(--card-width) / 2) * var(--unit));
+  top: calc((var(--y) - var(--card-height) / 2) * var(--unit));
+  width: calc(var(--card-width) * var(--unit));
+  height: calc(var(--card-height) * var(--unit));
+  --to-middle: calc((var(--width) / 2 - var(--x)) * var(--unit))
+    calc((var(--height) / 2 - var(--y)) * var(--unit));
+  --tilt: -1.4deg;
+}
+
+.place:nth-of-type(2n) { --tilt: 1.1deg }
+.place:nth-of-type(3n) { --tilt: 1.9deg }
+
+.outline {
+  position: absolute;
+  inset: 0.4em;
+  display: grid;
+  place-content: center;
+  border: 1px dashed #ffffff38;
+  border-radius: 6px;
+  color: #ffffff38;
+  font: 2em var(--font-heading);
+}
+
+.paper {
+  all: unset;
+  position: absolute;
+  inset: 0;
+  border-radius: 0.3em;
+  box-shadow: 0 0.2em 0.5em #0008;
+  cursor: pointer;
+  rotate: var(--tilt);
+  transition: rotate 0.3s, box-shadow 0.3s, scale 0.15s;
+  animation: arrive 0.35s ease-out;
+  --card-paper: #e2dccb;
+}
+
+.paper.in-circle {
+  box-shadow: 0 0 0 0.28em var(--brass), 0 0 1.5em 0.35em #ffd76a88;
+  rotate: 0deg;
+  --card-paper: var(--paper);
+}
+
+.paper:focus-visible { outline: 0.16em dashed white; outline-offset: 0.45em }
+
+@media (hover: hover) {
+  .paper:hover { scale: 1.03 }
+}
+
+@keyframes arrive {
+  from { translate: var(--to-middle); rotate: -18deg; scale: 1.3; opacity: 0 }
+  30% { opacity: 1 }
+}

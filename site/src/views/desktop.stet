@@ -1,0 +1,61 @@
+// The desk, with its nine seats in a ring.
+import ../rules/circles { Paper, Seat, desk_size }
+import ../session
+import ./card_face { CardFace }
+import ./layout { Shape }
+
+var shape = shape_for_window()
+
+fn shape_for_window() -> Shape {
+  if Window.size().0 < 640 { :tall } else { :wide }
+}
+
+task follow_window {
+  loop {
+    await Window.wait_for(["resize"])
+    @shape = shape_for_window()
+  }
+}
+
+pub view Desktop() {
+  <section class="desk" aria-label="Your desk" tabindex="-1">
+    <div class="blotter" style.--width={@shape.width} style.--height={@shape.height}>
+      for seat in 0..desk_size {
+        <Place seat={seat}>
+          <span class="outline" aria-hidden="true">"{seat + 1}"</span>
+          for paper in session.current.desk.papers key paper.card.id {
+            if paper.seat == seat { <WaitingCard paper={paper}/> }
+          }
+        </Place>
+      }
+    </div>
+  </section>
+}
+
+view Place(seat: Seat, children: view()) {
+  at = @shape.seat(seat)
+
+  <div
+    class="place"
+    data-seat={seat + 1}
+    style.--x={at.x}
+    style.--y={at.y}
+    style.--card-width={layout.card_width}
+    style.--card-height={layout.card_height}
+  >
+    children()
+  </div>
+}
+
+view WaitingCard(paper: Paper) {
+  papers = session.current.desk.papers
+  is_in_circle = session.circle.has(paper)
+
+  <button
+    class="paper"
+    class.in-circle={is_in_circle}
+    aria-label="{card_face.describe(paper, papers)}{if is_in_circle { ", in the circle" } else { "" }}"
+  >
+    <CardFace paper={paper} beside={papers}/>
+  </button>
+}
