@@ -2,7 +2,7 @@
 import ./rules/cards
 import ./rules/game { Game }
 
-pub var current = Game(cards.shuffled(1))
+pub var current = Game(cards.shuffled(3))
 
 pub live circle = @current.circle()
 

@@ -1,8 +1,10 @@
 // The desk, with its nine seats in a ring.
 import ../rules/circles { Paper, Seat, desk_size }
+import ../rules/links
 import ../session
 import ./card_face { CardFace }
 import ./layout { Shape }
+import ./tape { Tape }
 
 var shape = shape_for_window()
 
@@ -28,6 +30,7 @@ pub view Desktop() {
           }
         </Place>
       }
+      <Tape links={links.between(session.current.desk.papers)} shape={@shape}/>
     </div>
   </section>
 }

@@ -29,3 +29,38 @@ pub fn Shape.seat(self, seat: Seat) -> Point {
   (x, y) = if self == :wide { wide_seats[seat] } else { tall_seats[seat] }
   Point { x: F64(x), y: F64(y) }
 }
+
+// Tape is pinned to the point of a card that's nearest the middle of the desk.
+pub fn Shape.pin(self, seat: Seat) -> Point {
+  at = @seat(seat)
+  Point {
+    x: @middle().x.clamp(at.x - card_width / 2.0, at.x + card_width / 2.0),
+    y: @middle().y.clamp(at.y - card_height / 2.0, at.y + card_height / 2.0),
+  }
+}
+
+fn Point.toward(self, other: Point, share: F64) -> Point {
+  Point { x: @x + (other.x - @x) * share, y: @y + (other.y - @y) * share }
+}
+
+pub data Curve { start: Point, bend: Point, end: Point }
+
+// Tape that runs clockwise sags less than tape that runs back, so a pair makes an open loop.
+pub fn Shape.curve(self, from: Seat, to: Seat) -> Curve {
+  (start, end) = (@pin(from), @pin(to))
+  halfway = start.toward(end, 0.5).toward(@middle(), 0.7)
+  (across, down) = (end.x - start.x, end.y - start.y)
+  swing = 50.0 / (across * across + down * down).sqrt()
+  Curve { start, bend: Point { x: halfway.x + down * swing, y: halfway.y - across * swing }, end }
+}
+
+pub fn Curve.path(self) -> Text {
+  "M{@start.x} {@start.y} Q{@bend.x.round()} {@bend.y.round()} {@end.x} {@end.y}"
+}
+
+// The SVG transform that puts an arrow halfway along the curve.
+pub fn Curve.arrow(self) -> Text {
+  at = @start.toward(@end, 0.5).toward(@bend, 0.5)
+  degrees = (@end.y - @start.y).atan2(@end.x - @start.x).to_degrees()
+  "translate({at.x.round()} {at.y.round()}) rotate({degrees.round()})"
+}

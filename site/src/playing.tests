@@ -1,0 +1,29 @@
+// Steps that the page tests share. They play file 3, whose first days were worked out by hand:
+//
+//   day  seat  card                 term  largest circle, by seat
+//    1    1    Noise < Dog            7
+//    2    5    Noise < Party         10
+//    3    9    Noise < Dog           10
+//    4    4    Dog < Fence, Moat     12
+//    5    8    Hole < Moat            7
+//    6    3    Party < Noise         10   3 5
+//    7    7    Noise < Party          7   3 5 7
+//    8    1    Fence < Dog           10   3 5 7         (the first card expires)
+//    9    2    Castle < Moat         10   3 5 7
+//   10    6    Dog < Fence           10   1 3 5 6 7 9   (the desk is jammed)
+import test_tabs { BrowserTab, css, open_tab }
+
+pub fn open_on_day(day: Int) -> BrowserTab {
+  tab = open_tab("/")
+  for _ in 0..day { draw(tab) }
+  tab
+}
+
+pub fn draw(tab: BrowserTab) { tab.click("Draw") }
+
+// The seats that have something which matches the selector.
+pub fn seats_with(tab: BrowserTab, selector: Str) -> List<Int> {
+  List
+    .filled_by(9, index => index + 1)
+    .filter(seat => tab.count(css("[data-seat='{seat}'] {selector}")) > 0)
+}

@@ -1,0 +1,41 @@
+import test_tabs { css }
+import ../playing { draw, open_on_day, seats_with }
+
+with test_tabs
+
+test "a card shows its grant, its demands and which of those are on the desk" {
+  tab = open_on_day(8)
+  expect tab.texts(css("[data-seat='4'] .paper b")) == ["Dog", "Fence", "Moat", "8 days"]
+  expect tab.texts(css("[data-seat='4'] .met b")) == ["Fence"]
+  expect tab.count(css("[data-seat='4'] .pips .left")) == 8
+  expect tab.is_visible("Dog Permit, needs Fence and Moat (missing), 8 days")
+  expect tab.is_visible("Party Permit, needs Noise, 8 days, in the circle")
+}
+
+test "each draw takes one day from every waiting card" {
+  tab = open_on_day(7)
+  expect tab.texts(css(".paper .term b")).join(", ")
+    == "Last day, 9 days, 9 days, 5 days, 7 days, 5 days, 6 days"
+  draw(tab)
+  expect tab.texts(css(".paper .term b")).join(", ")
+    == "10 days, 8 days, 8 days, 4 days, 6 days, 4 days, 5 days"
+}
+
+test "the largest circle is highlighted as it grows" {
+  tab = open_on_day(5)
+  expect seats_with(tab, ".in-circle") == []
+  draw(tab)
+  expect seats_with(tab, ".in-circle") == [3, 5]
+  for _ in 0..4 { draw(tab) }
+  expect seats_with(tab, ".in-circle") == [1, 3, 5, 6, 7, 9]
+}
+
+test "red tape joins the circle's cards, and thread joins the others" {
+  tab = open_on_day(6)
+  expect tab.count(css(".thread")) == 2 and tab.count(css(".tape")) == 2
+
+  // Seat 3's pin is at (804, 385), and seat 5's is at (544, 590).
+  expect tab.count(css(".ribbon[d^='M804 385'][d$='544 590']")) == 1
+  expect tab.count(css(".ribbon[d^='M544 590'][d$='804 385']")) == 1
+  expect tab.count(css(".ribbon[d^='M544 590'] ~ .arrow[transform$='rotate(-38)']")) == 1
+}
