@@ -6,7 +6,10 @@
     "desk counter" 1fr / minmax(0, max(660px, calc((100dvh - 32px) * 1.285))) 360px;
   justify-content: center;
   gap: 10px 22px;
+  min-height: 100dvh;
   padding: 16px;
+  background: var(--wall);
+  color: var(--ink);
   outline: none;
 }
 
@@ -20,10 +23,9 @@ h1 { margin: 0 auto 0 0; font: 700 1.35rem/1.1 var(--font-heading) }
     display: flex;
     flex-direction: column;
     gap: 8px;
-    max-width: 800px;
-    margin: auto;
-    padding: 6px 8px 24px;
+    padding: 6px max(8px, 50% - 400px) 24px;
   }
 
+  header { order: -2 }
   .counter { display: contents }
 }

@@ -1,4 +1,4 @@
-import ./session
+import ./views/controls { Controls, Totals }
 import ./views/desktop { Desktop }
 
 view Page() {
@@ -8,7 +8,8 @@ view Page() {
     </header>
     <div class="desk-area"><Desktop/></div>
     <div class="counter">
-      <button on.click={session.draw()}>"Draw"</button>
+      <Totals/>
+      <Controls/>
     </div>
   </main>
 }

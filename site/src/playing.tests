@@ -19,7 +19,15 @@ pub fn open_on_day(day: Int) -> BrowserTab {
   tab
 }
 
-pub fn draw(tab: BrowserTab) { tab.click("Draw") }
+pub fn draw(tab: BrowserTab) { tab.click(css("#draw")) }
+
+pub fn stamp(tab: BrowserTab) { tab.click(css("#stamp")) }
+
+pub fn pick(tab: BrowserTab, seat: Int) { tab.click(css("[data-seat='{seat}'] .paper")) }
+
+pub fn shred(tab: BrowserTab, seat: Int) { tab.click(css("[data-seat='{seat}'] .shred")) }
+
+pub fn text_of(tab: BrowserTab, selector: Str) -> Text { tab.texts(css(selector)).join(" | ") }
 
 // The seats that have something which matches the selector.
 pub fn seats_with(tab: BrowserTab, selector: Str) -> List<Int> {

@@ -64,7 +64,43 @@
   --card-paper: var(--paper);
 }
 
-.paper:focus-visible { outline: 0.16em dashed white; outline-offset: 0.45em }
+.paper[aria-pressed="true"] { rotate: -4deg; --card-paper: #d5e9ff }
+
+.paper[aria-pressed="true"]::after {
+  content: "Picked";
+  position: absolute;
+  top: -0.9em;
+  left: -0.3em;
+  padding: 0.2em 0.6em;
+  border-radius: 0.2em;
+  background: #d5e9ff;
+  box-shadow: 0 0.1em 0.3em #0008;
+  color: #123c69;
+  font: 700 0.9em/1.1 var(--font-sans);
+}
+
+.shred {
+  all: unset;
+  position: absolute;
+  top: -1.2em;
+  right: -1em;
+  z-index: 1;
+  display: grid;
+  place-content: center;
+  justify-items: center;
+  width: 3.7em;
+  height: 3.7em;
+  border: 1px solid var(--paper);
+  border-radius: 50%;
+  background: var(--ink);
+  color: var(--paper);
+  font: 0.8em/1.2 var(--font-sans);
+  cursor: pointer;
+}
+
+.shred :global(svg) { width: 1.5em; height: 1.5em }
+.shred:hover { background: var(--red) }
+button:focus-visible { outline: 0.16em dashed white; outline-offset: 0.45em }
 
 @media (hover: hover) {
   .paper:hover { scale: 1.03 }

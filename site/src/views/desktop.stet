@@ -1,4 +1,5 @@
 // The desk, with its nine seats in a ring.
+import icons { Icon }
 import ../rules/circles { Paper, Seat, desk_size }
 import ../rules/links
 import ../session
@@ -53,12 +54,21 @@ view Place(seat: Seat, children: view()) {
 view WaitingCard(paper: Paper) {
   papers = session.current.desk.papers
   is_in_circle = session.circle.has(paper)
+  description = card_face.describe(paper, papers)
 
   <button
     class="paper"
     class.in-circle={is_in_circle}
-    aria-label="{card_face.describe(paper, papers)}{if is_in_circle { ", in the circle" } else { "" }}"
+    aria-label={if is_in_circle { "{description}, in the circle" } else { description }}
+    aria-pressed={session.picked.has(paper)}
+    on.click={session.toggle_pick(paper.card.id)}
   >
     <CardFace paper={paper} beside={papers}/>
   </button>
+  if session.current.is_jammed() {
+    <button class="shred" aria-label="Shred {description}" on.click={session.shred(paper.card.id)}>
+      <Icon name={icons.shredder}/>
+      "Shred"
+    </button>
+  }
 }

@@ -1,0 +1,50 @@
+/* The totals look like the sign that says who's being served. */
+.totals {
+  display: flex;
+  justify-content: space-between;
+  margin: 0;
+  padding: 8px 16px;
+  border-radius: 6px;
+  background: var(--ink);
+  color: #cfc3a8;
+}
+
+.totals div { display: flex; align-items: baseline; gap: 10px }
+dt { color: inherit; font-size: 0.7rem; letter-spacing: 0.15em; text-transform: uppercase }
+dd { margin: 0; color: var(--brass); font: 700 1.7rem/1.15 var(--typewriter) }
+dd small { color: #cfc3a8; font-size: 0.8rem }
+#score { animation: count-up 0.6s ease-out }
+
+.controls { display: grid; grid-template-columns: 1fr 1fr; gap: 8px 10px }
+#advice { grid-column: 1 / -1; min-height: 2.7em; margin: 0; font-size: 0.95rem; line-height: 1.35 }
+
+.move {
+  display: grid;
+  grid-template-columns: auto auto;
+  place-content: center;
+  justify-items: start;
+  gap: 0 10px;
+  height: 62px;
+  padding: 0;
+  border: 0;
+  border-radius: 8px;
+  background: var(--blotter);
+  box-shadow: inset 0 -4px 0 #0005;
+  color: white;
+}
+
+#stamp:enabled { background: var(--red) }
+.move:enabled:hover { filter: brightness(1.15) }
+.move:enabled:active { translate: 0 2px; box-shadow: none }
+.move:disabled { background: #d9cdb0; box-shadow: none; color: var(--faint-ink); opacity: 1 }
+.move :global(svg) { grid-row: span 2; width: 28px; height: 28px }
+.move b { font: 700 1.15rem/1.2 var(--font-heading) }
+.move small { color: inherit; font-size: 0.82rem; line-height: 1.2 }
+
+/* On a small screen, the two moves stay within reach. */
+@media (max-width: 999px) {
+  .totals { order: -1; padding-block: 2px }
+  .controls { position: sticky; bottom: 0; z-index: 5; padding: 4px 0 8px; background: var(--wall) }
+}
+
+@keyframes count-up { from { color: white; scale: 1.4 } }

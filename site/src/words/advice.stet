@@ -1,0 +1,60 @@
+// The sentence that tells the player where they stand.
+import ../rules/cards { Permit }
+import ../rules/circles { Paper, desk_size, payout }
+import ../rules/game { Game }
+
+pub fn about(current: Game, picked: [Paper]) -> Text {
+  if not picked.is_empty() { return about_picked(picked) }
+  if current.is_over() { return "The office is closed." }
+  if current.day == 0 { return "Draw a card to open the office." }
+  if current.cards_left() == 0 {
+    return "The in-tray is empty. Stamp the last circle to finish."
+  }
+
+  size = current.circle().size
+  if size == desk_size {
+    return "All nine justify one another. Magnificent. Stamp them!"
+  }
+
+  if current.is_jammed() {
+    remedy = if size == 0 { "Shred a card" } else { "Stamp, or shred a card" }
+    return "The desk is full. {remedy} to make room."
+  }
+
+  if size == 0 {
+    return "No circle yet. The desk lacks {listed(circles.missing(current.desk.papers))}."
+  }
+
+  about_waiting(size, circles.largest(current.desk.lasting()).size)
+}
+
+fn about_waiting(today: Int, tomorrow: Int) -> Text {
+  if tomorrow == today {
+    return "The circle is safe for another day. One more card would make it {payout(today + 1)} points."
+  }
+
+  fate = if tomorrow == 0 { "collapse" } else { "shrink to {tomorrow}" }
+  "Part of the circle expires on the next draw, and it could {fate}."
+}
+
+fn about_picked(picked: [Paper]) -> Text {
+  if circles.can_stamp(picked) {
+    return "The {picked.size} cards you picked justify one another."
+  }
+
+  "What you picked can't be stamped without {listed(circles.missing(picked))}."
+}
+
+// Gives "Dog", "Dog and Moat" or "Dog, Moat and Ghost".
+pub fn listed(permits: [Permit]) -> Text {
+  var text = ""
+  for index, permit in permits {
+    if index > 0 {
+      text.add(if index == permits.size - 1 { " and " } else { ", " })
+    }
+
+    text.add(permit.label)
+  }
+
+  text
+}
