@@ -1,3 +1,6 @@
+import icons { Icon }
+import widgets/tooltips
+import ./session
 import ./views/controls { Controls, Totals }
 import ./views/desktop { Desktop }
 
@@ -5,11 +8,24 @@ view Page() {
   <main class="office light">
     <header>
       <h1>"Permit Office Patience"</h1>
+      <Tool
+        label="Take back"
+        icon={icons.undo_2}
+        disabled={not session.can_take_back}
+        on.click={session.take_back()}
+      />
     </header>
     <div class="desk-area"><Desktop/></div>
     <div class="counter">
       <Totals/>
       <Controls/>
     </div>
+    <tooltips.Tooltips/>
   </main>
+}
+
+view Tool(label: Str, icon: icons.Drawing, ...button) {
+  <button class="ghost icon small" aria-label={label} data-tip={label} ...>
+    <Icon name={icon}/>
+  </button>
 }

@@ -15,6 +15,7 @@ import test_tabs { BrowserTab, css, open_tab }
 
 pub fn open_on_day(day: Int) -> BrowserTab {
   tab = open_tab("/")
+  tab.store(:local, "permit-office", `{"file":3}`)
   for _ in 0..day { draw(tab) }
   tab
 }

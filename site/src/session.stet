@@ -1,18 +1,31 @@
 // The game that's being played, and the cards that the player has picked out.
-import ./rules/cards
-import ./rules/game { Game, Move }
+import locale
+import storage
+import ./rules/cards { FileNumber }
+import ./rules/career { Career }
+import ./rules/game { Move }
 
-pub var current = Game(cards.shuffled(3))
+var first_file = todays_file()
 var picked_ids: List<Int> = []
 
+live saved =
+  storage.slot("permit-office", Career { file: @first_file }, on.outside_change: put_back())
+
+pub live file = @saved.value.file
+pub live current = @saved.value.game()
+pub live can_take_back = @saved.value.can_take_back()
 pub live circle = @current.circle()
 pub live picked = @current.desk.group(@picked_ids)
 
 // What the stamp would come down on.
 pub live proposed = if @picked.is_empty() { @circle } else { @picked }
 
+pub fn todays_file() -> FileNumber {
+  career.file_of_the_day(locale.local_date(Clock.now()) else panic("the clock is out of range"))
+}
+
 fn play(move: Move) {
-  if @current.play(move) { put_back() }
+  if @saved.change(it => it.play(move)) { put_back() }
 }
 
 pub fn draw() { play(:draw) }
@@ -20,6 +33,11 @@ pub fn draw() { play(:draw) }
 pub fn stamp() { play(:stamp(@proposed.map(paper => paper.card.id))) }
 
 pub fn shred(id: Int) { play(:shred(id)) }
+
+pub fn take_back() {
+  @saved.change(it => it.take_back())
+  put_back()
+}
 
 pub fn toggle_pick(id: Int) {
   if @picked_ids.has(id) { @picked_ids.retain(other => other != id) } else { @picked_ids.push(id) }

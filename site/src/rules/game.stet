@@ -1,10 +1,12 @@
 // A whole game: the in-tray, the desk, and what has left it.
+import json { Json }
 import ./cards { Card }
 import ./circles { Paper, can_stamp, justifies_itself, payout }
 import ./desk { Desk }
 
 // A move names cards by their ids.
 pub type Move = draw | stamp(List<Int>) | shred(Int)
+pub Move is Json
 
 pub type Stamping { pub readonly day: Int, pub readonly papers: List<Paper> }
   claim can_stamp(@papers)
@@ -28,6 +30,8 @@ pub fn Game.new(take deal: List<Card>) -> Game {
 }
 
 pub fn Game.score(self) -> Int { @stampings.sum(stamping => stamping.points()) }
+
+pub fn Game.largest_stamped(self) -> Int { @stampings.map(it => Int(it.papers.size)).max() else 0 }
 
 pub fn Game.cards_left(self) -> Int { @deal.size - @day }
 

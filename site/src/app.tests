@@ -1,0 +1,47 @@
+import test_tabs { open_tab }
+import ./playing { draw, open_on_day, pick, seats_with, shred, stamp, text_of }
+
+with test_tabs
+
+test "a game goes on after a reload" {
+  tab = open_on_day(7)
+  stamp(tab)
+  tab.reload()
+  expect text_of(tab, "#day, #score") == "7 of 48 | 50"
+  expect seats_with(tab, ".paper") == [1, 4, 8, 9]
+}
+
+test "stamping and shredding can be taken back, but drawing can't" {
+  tab = open_on_day(10)
+  shred(tab, 9)
+  stamp(tab)
+  expect text_of(tab, "#score") == "170"
+  tab.click("Take back")
+  expect text_of(tab, "#score, #stamp b") == "0 | Stamp 5"
+  tab.click("Take back")
+  expect text_of(tab, "#day, #stamp b") == "10 of 48 | Stamp 6"
+  expect tab.is_disabled("Take back")
+}
+
+test "two tabs take turns at one game, and a move in one drops the other's picks" {
+  first = open_on_day(6)
+  second = open_tab("/")
+  pick(first, 4)
+  draw(second)
+  stamp(first)
+  draw(second)
+  expect text_of(first, "#day, #score") == "8 of 48 | 50"
+  expect text_of(second, "#day, #score") == "8 of 48 | 50"
+}
+
+test "a damaged or forged save still gives a fair game" {
+  tab = open_tab("/")
+  tab.store(
+    :local,
+    "permit-office",
+    each("nonsense", `{"file":0}`, `{"file":3,"moves":[{"stamp":[0,7]}]}`),
+  )
+  tab.reload()
+  draw(tab)
+  expect text_of(tab, "#day, #score") == "1 of 48 | 0"
+}

@@ -1,0 +1,65 @@
+// What's saved between visits. A game is kept as its moves and played again when it's loaded, so
+// no save can hold a position that the rules wouldn't reach.
+import json { Json }
+import time
+import ./cards { FileNumber }
+import ./game { Game, Move }
+
+// The best finish of one file.
+pub data Record { file: FileNumber, score: Int, largest_circle: Int }
+pub Record is Json
+
+pub data Career { file: FileNumber, moves: List<Move> = [], records: List<Record> = [] }
+pub Career is Json
+
+// Everyone who plays on the same date gets the same file, such as 20270108.
+pub fn file_of_the_day(date: time.Date) -> FileNumber {
+  Int(date.year) * 10_000 + Int(date.month) * 100 + Int(date.day)
+}
+
+pub fn Career.game(self) -> Game {
+  var replayed = Game(cards.shuffled(@file))
+  for move in @moves { _ = replayed.play(move) }
+  replayed
+}
+
+// Returns false if the move isn't allowed.
+pub fn Career.play(edit self, move: Move) -> Bool {
+  var current = @game()
+  if not current.play(move) { return false }
+  @moves.push(move)
+  if current.is_over() {
+    @keep_if_best(Record {
+      file: @file,
+      score: current.score(),
+      largest_circle: current.largest_stamped(),
+    })
+  }
+
+  true
+}
+
+fn Career.keep_if_best(edit self, record: Record) {
+  // Playing a file again never costs anyone a record.
+  claim every earlier in old @records {
+    any kept in @records { kept.file == earlier.file and kept.score >= earlier.score }
+  }
+
+  if @records.any(it => it.file == record.file and it.score >= record.score) { return }
+  @records.retain(it => it.file != record.file)
+  @records.push(record)
+}
+
+// A draw shows a card, so it's final. So is the move that ends the game.
+pub fn Career.can_take_back(self) -> Bool {
+  @moves.last() is some(move) and move != :draw and not @game().is_over()
+}
+
+pub fn Career.take_back(edit self) {
+  if @can_take_back() { _ = @moves.pop() }
+}
+
+pub fn Career.open(edit self, file: FileNumber) {
+  @file = file
+  @moves.clear()
+}
