@@ -1,6 +1,7 @@
 // The game that's being played, and the cards that the player has picked out.
 import locale
 import storage
+import ./effects
 import ./rules/cards { FileNumber }
 import ./rules/career { Career }
 import ./rules/game { Move }
@@ -8,8 +9,7 @@ import ./rules/game { Move }
 var first_file = todays_file()
 var picked_ids: List<Int> = []
 
-live saved =
-  storage.slot("permit-office", Career { file: @first_file }, on.outside_change: put_back())
+live saved = storage.slot("permit-office", Career { file: @first_file }, on.outside_change: tidy())
 
 pub live file = @saved.value.file
 pub live current = @saved.value.game()
@@ -25,7 +25,16 @@ pub fn todays_file() -> FileNumber {
 }
 
 fn play(move: Move) {
-  if @saved.change(it => it.play(move)) { put_back() }
+  before = copy @current
+  if not @saved.change(it => it.play(move)) { return }
+  put_back()
+  effects.show(before, move)
+}
+
+// Forgets whatever belonged to the position that was on the desk before.
+fn tidy() {
+  put_back()
+  effects.clear()
 }
 
 pub fn draw() { play(:draw) }
@@ -36,7 +45,7 @@ pub fn shred(id: Int) { play(:shred(id)) }
 
 pub fn take_back() {
   @saved.change(it => it.take_back())
-  put_back()
+  tidy()
 }
 
 pub fn toggle_pick(id: Int) {

@@ -10,6 +10,10 @@ pub data Paper { card: Card, seat: Seat, age: Int = 0 }
 
 pub fn Paper.days_left(self) -> Int { @card.term - @age }
 
+pub fn at_seat(papers: [Paper], seat: Seat) -> Paper? {
+  papers.first_where(paper => paper.seat == seat)
+}
+
 // The rule, as the brief words it: every demand in the group is granted by another card in it.
 pub spec fn justifies_itself(group: [Paper]) -> Bool {
   every paper in group {

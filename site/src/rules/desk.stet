@@ -36,7 +36,7 @@ pub fn Desk.receive(edit self, card: Card) {
 }
 
 fn free_seat(papers: [Paper]) -> Seat {
-  free = seating_order.first_where(seat => papers.all(paper => paper.seat != seat))
+  free = seating_order.first_where(seat => circles.at_seat(papers, seat) is none)
   free else panic("a desk with room has a free seat")
 }
 

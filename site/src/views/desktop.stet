@@ -1,10 +1,12 @@
 // The desk, with its nine seats in a ring.
 import icons { Icon }
+import ../effects
 import ../rules/circles { Paper, Seat, desk_size }
 import ../rules/links
 import ../session
 import ./card_face { CardFace }
 import ./layout { Shape }
+import ./leaving { Approval, LeavingCard }
 import ./tape { Tape }
 
 var shape = shape_for_window()
@@ -23,20 +25,16 @@ task follow_window {
 pub view Desktop() {
   <section class="desk" aria-label="Your desk" tabindex="-1">
     <div class="blotter" style.--width={@shape.width} style.--height={@shape.height}>
-      for seat in 0..desk_size {
-        <Place seat={seat}>
-          <span class="outline" aria-hidden="true">"{seat + 1}"</span>
-          for paper in session.current.desk.papers key paper.card.id {
-            if paper.seat == seat { <WaitingCard paper={paper}/> }
-          }
-        </Place>
-      }
+      for seat in 0..desk_size { <Place seat={seat}/> }
       <Tape links={links.between(session.current.desk.papers)} shape={@shape}/>
+      for departure in effects.departures {
+        if departure.fate == :approved { <Approval papers={departure.papers} shape={@shape}/> }
+      }
     </div>
   </section>
 }
 
-view Place(seat: Seat, children: view()) {
+view Place(seat: Seat) {
   at = @shape.seat(seat)
 
   <div
@@ -47,7 +45,15 @@ view Place(seat: Seat, children: view()) {
     style.--card-width={layout.card_width}
     style.--card-height={layout.card_height}
   >
-    children()
+    <span class="outline" aria-hidden="true">"{seat + 1}"</span>
+    if circles.at_seat(session.current.desk.papers, seat) is some(paper) {
+      <WaitingCard key={paper.card.id} paper={paper}/>
+    }
+    for departure in effects.departures {
+      if circles.at_seat(departure.papers, seat) is some(paper) {
+        <LeavingCard paper={paper} departure={departure}/>
+      }
+    }
   </div>
 }
 

@@ -1,0 +1,33 @@
+// The office's round seal, which has a point for each card in a circle.
+import math { tau }
+
+pub table verdict(size: Int) -> Str {
+  2    => "Adequate"
+  3    => "In order"
+  4    => "Thorough"
+  5    => "Diligent"
+  6    => "Exemplary"
+  7    => "Byzantine"
+  8    => "Kafkaesque"
+  else => "Magnificent"
+}
+
+pub view Seal(size: Int) {
+  points = List.filled_by(size, index => {
+    angle = tau * F64(index) / F64(size)
+    ((35.0 * angle.sin()).round(), (-35.0 * angle.cos()).round())
+  })
+
+  <svg
+    class="seal"
+    viewBox="-50 -50 100 100"
+    fill="currentColor"
+    role="img"
+    aria-label="Circle of {size}"
+  >
+    <circle r="47" fill="none" stroke="currentColor" stroke-width="4"/>
+    <circle r="35" fill="none" stroke="currentColor" stroke-width="1.5"/>
+    for index, (x, y) in points key index { <circle cx={x} cy={y} r="6"/> }
+    <text y="15" text-anchor="middle" font-size="44" font-weight="700">"{size}"</text>
+  </svg>
+}
