@@ -24,6 +24,25 @@ body {
 
 button { touch-action: manipulation }
 
+.sheet {
+  padding: 10px 14px;
+  border-radius: 3px;
+  background: var(--paper);
+  box-shadow: 0 1px 3px #3a241040;
+}
+
+.sheet h2 {
+  display: flex;
+  justify-content: space-between;
+  margin: 0 0 7px;
+  color: var(--faint-ink);
+  font: 700 0.7rem/1.3 var(--font-sans);
+  letter-spacing: 0.12em;
+  text-transform: uppercase;
+}
+
+.sheet h2 small { color: inherit; font-size: inherit; font-weight: 400; letter-spacing: 0; text-transform: none }
+
 @media (prefers-reduced-motion: reduce) {
   *, ::before, ::after {
     animation: none !important;

@@ -3,6 +3,7 @@ import widgets/tooltips
 import ./session
 import ./views/controls { Controls, Totals }
 import ./views/desktop { Desktop }
+import ./views/memo { Memo }
 
 view Page() {
   <main class="office light">
@@ -19,6 +20,7 @@ view Page() {
     <div class="counter">
       <Totals/>
       <Controls/>
+      <Memo/>
     </div>
     <tooltips.Tooltips/>
   </main>

@@ -35,6 +35,8 @@ pub fn Game.largest_stamped(self) -> Int { @stampings.map(it => Int(it.papers.si
 
 pub fn Game.cards_left(self) -> Int { @deal.size - @day }
 
+pub fn Game.last_drawn(self) -> Card? { @deal[..@day].last() }
+
 // The cards that haven't been drawn. They're sorted, so that no caller can peek at the next one.
 pub fn Game.unseen(self) -> List<Card> { @deal[@day..].sorted_by(card => card.id) }
 
