@@ -4,6 +4,7 @@ import ./session
 import ./views/controls { Controls, Totals }
 import ./views/desktop { Desktop }
 import ./views/memo { Memo }
+import ./views/tray { Tray }
 
 view Page() {
   <main class="office light">
@@ -20,6 +21,7 @@ view Page() {
     <div class="counter">
       <Totals/>
       <Controls/>
+      <Tray/>
       <Memo/>
     </div>
     <tooltips.Tooltips/>

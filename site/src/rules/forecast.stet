@@ -1,0 +1,31 @@
+// The odds of the next draw. They use only what a player could find out by counting cards.
+import ./circles
+import ./game { Game }
+
+// How many of the unseen cards would leave the largest circle larger, the same size or smaller.
+pub data Forecast { grows: Int, holds: Int, shrinks: Int }
+
+pub fn of(current: Game) -> Forecast? {
+  claim (result is none) == not current.can_draw()
+  claim if result is some(odds) {
+    odds.grows + odds.holds + odds.shrinks == current.cards_left()
+  }
+
+  if not current.can_draw() { return none }
+  today = current.circle().size
+  var odds = Forecast { grows: 0, holds: 0, shrinks: 0 }
+  for card in current.unseen() {
+    var desk = copy current.desk
+    desk.receive(card)
+    tomorrow = circles.largest(desk.papers).size
+    if tomorrow > today {
+      odds.grows += 1
+    } else if tomorrow == today {
+      odds.holds += 1
+    } else {
+      odds.shrinks += 1
+    }
+  }
+
+  odds
+}

@@ -1,0 +1,22 @@
+import test_tabs { css }
+import ../playing { open_on_day, text_of }
+
+with test_tabs
+
+test "the in-tray counts what's left of each permit, and marks those that the desk lacks" {
+  tab = open_on_day(7)
+  expect text_of(tab, ".tally b") == "5 | 6 | 5 | 6 | 6 | 6 | 5 | 2"
+  expect text_of(tab, ".wanted small") == "Fence | Moat"
+}
+
+test "on the first day, only the two Dogs that need just Noise would close a circle" {
+  expect text_of(open_on_day(1), ".forecast p") == "2 of 47 would close a circle if drawn next."
+}
+
+test "the odds of growing count every card that would join or make a circle" {
+  // Three Dogs, two Ghosts, a Party and a Noise would join. Two Moats would pair with the Hole.
+  tab = open_on_day(6)
+  expect text_of(tab, ".forecast p") == "9 of 42 would grow the circle, and 0 shrink it."
+  expect tab.attribute(css(".odds .grows"), "style") == "flex-grow: 9;"
+  expect tab.attribute(css(".odds .shrinks"), "style") == "flex-grow: 0;"
+}
