@@ -4,6 +4,7 @@ import ./session
 import ./views/controls { Controls, Totals }
 import ./views/desktop { Desktop }
 import ./views/memo { Memo }
+import ./views/standings { Standings }
 import ./views/tray { Tray }
 
 view Page() {
@@ -23,6 +24,7 @@ view Page() {
       <Controls/>
       <Tray/>
       <Memo/>
+      <Standings/>
     </div>
     <tooltips.Tooltips/>
   </main>

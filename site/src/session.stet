@@ -4,6 +4,7 @@ import storage
 import ./effects
 import ./rules/cards { FileNumber }
 import ./rules/career { Career }
+import ./rules/clerks
 import ./rules/game { Move }
 
 var first_file = todays_file()
@@ -19,6 +20,9 @@ pub live picked = @current.desk.group(@picked_ids)
 
 // What the stamp would come down on.
 pub live proposed = if @picked.is_empty() { @circle } else { @picked }
+
+live rivals = clerks.rivals(@file)
+pub live standings = clerks.standings(@current, @rivals)
 
 pub fn todays_file() -> FileNumber {
   career.file_of_the_day(locale.local_date(Clock.now()) else panic("the clock is out of range"))
