@@ -43,6 +43,28 @@ button { touch-action: manipulation }
 
 .sheet h2 small { color: inherit; font-size: inherit; font-weight: 400; letter-spacing: 0; text-transform: none }
 
+/* A notice is a large sheet that lies on the desk, and scales with it. */
+.notice {
+  display: grid;
+  justify-items: center;
+  gap: 0.9em;
+  width: min(31em, 100%);
+  margin: auto;
+  padding: 1.6em min(2em, 4%);
+  outline: 3px double var(--rule);
+  outline-offset: -0.6em;
+  background: var(--paper);
+  box-shadow: 0 0.5em 1.6em #0009;
+  font-size: max(1.1em, 13px);
+  line-height: 1.4;
+  text-align: center;
+  user-select: text;
+}
+
+.notice > * { margin: 0 }
+.notice h2 { font: 700 1.8em/1.1 var(--font-heading) }
+.notice .issuer { color: var(--faint-ink); font-size: 0.75em; letter-spacing: 0.18em; text-transform: uppercase }
+
 @media (prefers-reduced-motion: reduce) {
   *, ::before, ::after {
     animation: none !important;

@@ -6,6 +6,9 @@ import ./views/desktop { Desktop }
 import ./views/memo { Memo }
 import ./views/standings { Standings }
 import ./views/tray { Tray }
+import ./views/welcome { Handbook }
+
+var shows_handbook = false
 
 view Page() {
   <main class="office light">
@@ -17,6 +20,11 @@ view Page() {
         disabled={not session.can_take_back}
         on.click={session.take_back()}
       />
+      <Tool
+        label="How to play"
+        icon={icons.circle_question_mark}
+        on.click={@shows_handbook = true}
+      />
     </header>
     <div class="desk-area"><Desktop/></div>
     <div class="counter">
@@ -26,6 +34,7 @@ view Page() {
       <Memo/>
       <Standings/>
     </div>
+    if @shows_handbook { <Handbook on.close={@shows_handbook = false}/> }
     <tooltips.Tooltips/>
   </main>
 }

@@ -20,6 +20,15 @@
   font-size: calc(17 * var(--unit));
 }
 
+.overlay {
+  position: absolute;
+  inset: 0;
+  z-index: 1;
+  display: grid;
+  padding: 8px;
+  overflow: auto;
+}
+
 .place {
   position: absolute;
   left: calc((var(--x) - var(--card-width) / 2) * var(--unit));

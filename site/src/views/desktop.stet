@@ -8,6 +8,7 @@ import ./card_face { CardFace }
 import ./layout { Shape }
 import ./leaving { Approval, LeavingCard }
 import ./tape { Tape }
+import ./welcome { Welcome }
 
 var shape = shape_for_window()
 
@@ -30,6 +31,7 @@ pub view Desktop() {
       for departure in effects.departures {
         if departure.fate == :approved { <Approval papers={departure.papers} shape={@shape}/> }
       }
+      if session.current.day == 0 { <div class="overlay"><Welcome/></div> }
     </div>
   </section>
 }
