@@ -1,6 +1,7 @@
 import icons { Icon }
 import widgets/tooltips
 import ./session
+import ./views/cabinet { Cabinet }
 import ./views/controls { Controls, Totals }
 import ./views/desktop { Desktop }
 import ./views/memo { Memo }
@@ -8,7 +9,9 @@ import ./views/standings { Standings }
 import ./views/tray { Tray }
 import ./views/welcome { Handbook }
 
-var shows_handbook = false
+type Panel = cabinet | handbook
+
+var panel: Panel? = none
 
 view Page() {
   <main class="office light">
@@ -20,11 +23,8 @@ view Page() {
         disabled={not session.can_take_back}
         on.click={session.take_back()}
       />
-      <Tool
-        label="How to play"
-        icon={icons.circle_question_mark}
-        on.click={@shows_handbook = true}
-      />
+      <Tool label="New game" icon={icons.folder_open} on.click={@panel = :cabinet}/>
+      <Tool label="How to play" icon={icons.circle_question_mark} on.click={@panel = :handbook}/>
     </header>
     <div class="desk-area"><Desktop/></div>
     <div class="counter">
@@ -34,7 +34,8 @@ view Page() {
       <Memo/>
       <Standings/>
     </div>
-    if @shows_handbook { <Handbook on.close={@shows_handbook = false}/> }
+    if @panel == :cabinet { <Cabinet on.close={@panel = none}/> }
+    if @panel == :handbook { <Handbook on.close={@panel = none}/> }
     <tooltips.Tooltips/>
   </main>
 }

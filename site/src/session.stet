@@ -13,6 +13,7 @@ var picked_ids: List<Int> = []
 live saved = storage.slot("permit-office", Career { file: @first_file }, on.outside_change: tidy())
 
 pub live file = @saved.value.file
+pub live records = @saved.value.records
 pub live current = @saved.value.game()
 pub live can_take_back = @saved.value.can_take_back()
 pub live circle = @current.circle()
@@ -26,6 +27,14 @@ pub live standings = clerks.standings(@current, @rivals)
 
 pub fn todays_file() -> FileNumber {
   career.file_of_the_day(locale.local_date(Clock.now()) else panic("the clock is out of range"))
+}
+
+// Five digits are few enough to tell to a friend.
+pub fn random_file() -> FileNumber { 1 + Random.below(99_999) }
+
+pub fn open(number: FileNumber) {
+  @saved.change(it => it.open(number))
+  tidy()
 }
 
 fn play(move: Move) {

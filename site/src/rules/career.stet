@@ -1,5 +1,6 @@
 // What's saved between visits. A game is kept as its moves and played again when it's loaded, so
 // no save can hold a position that the rules wouldn't reach.
+import fields
 import json { Json }
 import time
 import ./cards { FileNumber }
@@ -8,6 +9,7 @@ import ./game { Game, Move }
 // The best finish of one file.
 pub data Record { file: FileNumber, score: Int, largest_circle: Int }
 pub Record is Json
+pub Record is fields.Fields
 
 pub data Career { file: FileNumber, moves: List<Move> = [], records: List<Record> = [] }
 pub Career is Json
