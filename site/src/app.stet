@@ -1,4 +1,5 @@
 import icons { Icon }
+import widgets/toasts
 import widgets/tooltips
 import ./session
 import ./views/cabinet { Cabinet }
@@ -36,6 +37,7 @@ view Page() {
     </div>
     if @panel == :cabinet { <Cabinet on.close={@panel = none}/> }
     if @panel == :handbook { <Handbook on.close={@panel = none}/> }
+    <toasts.ToastList/>
     <tooltips.Tooltips/>
   </main>
 }

@@ -47,7 +47,7 @@ const days_per_missing_permit = 4
 
 fn least_useful(current: Game) -> Paper {
   (papers, circle) = (current.desk.papers, current.circle())
-  worst = papers.min_by(paper => {
+  worst: read Paper? = papers.min_by(paper => {
     missing = paper.card.demands.count(demand => not grants(papers, demand))
     (circle.has(paper), paper.days_left() - days_per_missing_permit * missing)
   })

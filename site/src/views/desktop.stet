@@ -5,6 +5,7 @@ import ../rules/circles { Paper, Seat, desk_size }
 import ../rules/links
 import ../session
 import ./card_face { CardFace }
+import ./certificate { Certificate }
 import ./layout { Shape }
 import ./leaving { Approval, LeavingCard }
 import ./tape { Tape }
@@ -32,6 +33,7 @@ pub view Desktop() {
         if departure.fate == :approved { <Approval papers={departure.papers} shape={@shape}/> }
       }
       if session.current.day == 0 { <div class="overlay"><Welcome/></div> }
+      if session.current.is_over() { <div class="overlay"><Certificate/></div> }
     </div>
   </section>
 }

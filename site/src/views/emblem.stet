@@ -24,6 +24,4 @@ table picture(permit: Permit) -> icons.Drawing {
   :noise  => icons.megaphone
 }
 
-pub view Emblem(permit: Permit) {
-  <Icon name={picture(permit)}/>
-}
+pub view Emblem(permit: Permit, ...svg) {<Icon name={picture(permit)} .../>}

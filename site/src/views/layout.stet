@@ -1,7 +1,14 @@
 // Where things go on the desk, in the units of its drawing.
+import math { tau }
 import ../rules/circles { Seat }
 
 pub data Point { x: F64, y: F64 }
+
+// One of `count` points spaced evenly round the origin, clockwise from the top.
+pub fn on_ring(index: Int, count: Int, radius: F64) -> Point {
+  angle = tau * F64(index) / F64(count)
+  Point { x: (radius * angle.sin()).round(), y: (-radius * angle.cos()).round() }
+}
 
 // A phone gets the tall desk.
 pub table Shape | width: F64 | height: F64 {

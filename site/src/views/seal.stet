@@ -1,5 +1,5 @@
 // The office's round seal, which has a point for each card in a circle.
-import math { tau }
+import ./layout
 
 pub table verdict(size: Int) -> Str {
   2    => "Adequate"
@@ -13,11 +13,6 @@ pub table verdict(size: Int) -> Str {
 }
 
 pub view Seal(size: Int) {
-  points = List.filled_by(size, index => {
-    angle = tau * F64(index) / F64(size)
-    ((35.0 * angle.sin()).round(), (-35.0 * angle.cos()).round())
-  })
-
   <svg
     class="seal"
     viewBox="-50 -50 100 100"
@@ -27,7 +22,10 @@ pub view Seal(size: Int) {
   >
     <circle r="47" fill="none" stroke="currentColor" stroke-width="4"/>
     <circle r="35" fill="none" stroke="currentColor" stroke-width="1.5"/>
-    for index, (x, y) in points key index { <circle cx={x} cy={y} r="6"/> }
+    for index in 0..size {
+      at = layout.on_ring(index, size, 35.0)
+      <circle cx={at.x} cy={at.y} r="6"/>
+    }
     <text y="15" text-anchor="middle" font-size="44" font-weight="700">"{size}"</text>
   </svg>
 }

@@ -1,0 +1,32 @@
+import test_tabs { css }
+import ../playing { draw, open_on_day, seats_with, shred, stamp, text_of }
+
+with test_tabs
+
+test "a whole game ends in a certificate, and is kept as a record" {
+  set_time_limit(120s)
+  tab = open_on_day(0)
+  for _ in 0..48 {
+    if seats_with(tab, ".shred").first() is some(seat) { shred(tab, seat) }
+    draw(tab)
+    if not tab.is_disabled(css("#stamp")) { stamp(tab) }
+  }
+
+  test_tabs.wait(2s)
+  expect text_of(tab, ".you .seal") == "2 | 3 | 2 | 5 | 2 | 4 | 4"
+  expect text_of(tab, ".certificate h2, .outcome")
+    == "Senior Registrar | for coming second, with 480 points"
+  expect text_of(tab, ".audit") == "22 stamped · 19 expired · 1 shredded · 6 still waiting"
+  expect tab.count(css(".medal")) == 5
+  expect tab.is_disabled(css("#draw")) and tab.is_disabled("Take back")
+
+  tab.click("Copy result")
+  expect (tab.copied() else "").starts_with(
+    "Permit Office Patience, file 3: 480 points\n🔴🔴\n🔴🔴🔴\n"
+  )
+
+  tab.click("Next file, please")
+  expect text_of(tab, "#day, #score") == "0 of 48 | 0"
+  tab.click("New game")
+  expect text_of(tab, "tbody td") == "3 | 5 | 480"
+}
