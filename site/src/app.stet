@@ -1,6 +1,8 @@
 import icons { Icon }
+import widgets/shortcuts
 import widgets/toasts
 import widgets/tooltips
+import ./commands
 import ./session
 import ./views/cabinet { Cabinet }
 import ./views/controls { Controls, Totals }
@@ -13,9 +15,24 @@ import ./views/welcome { Handbook }
 type Panel = cabinet | handbook
 
 var panel: Panel? = none
+var listener = shortcuts.Listener()
+
+fn press(event: KeyEvent) {
+  // Holding a key down would otherwise draw the whole deck.
+  if event.repeat { return }
+  order = @listener.press(event, commands.all) else return
+  match order {
+    :draw => session.draw()
+    :stamp => session.stamp()
+    :put_back => session.put_back()
+    :take_back => session.take_back()
+    :new_game => @panel = :cabinet
+    :help => @panel = :handbook
+  }
+}
 
 view Page() {
-  <main class="office light">
+  <main class="office light" on.keydown={press(event)}>
     <header>
       <h1>"Permit Office Patience"</h1>
       <Tool

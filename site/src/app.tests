@@ -45,3 +45,24 @@ test "a damaged or forged save still gives a fair game" {
   draw(tab)
   expect text_of(tab, "#day, #score") == "1 of 48 | 0"
 }
+
+test "the game can be played from the keyboard, even once the focused button is disabled" {
+  tab = open_on_day(10)
+  tab.press("d")
+  tab.press("s")
+  expect text_of(tab, "#day, #score") == "10 of 48 | 260"
+  tab.press("u")
+  pick(tab, 2)
+  tab.press("s")
+  expect text_of(tab, "#score") == "0"
+  for key in ["escape", "s", "d"] { tab.press(key) }
+  expect text_of(tab, "#day, #score") == "11 of 48 | 260"
+}
+
+test "keys don't play the game behind the handbook" {
+  tab = open_on_day(1)
+  tab.press("?")
+  tab.press("d")
+  tab.click("Understood")
+  expect text_of(tab, "#day") == "1 of 48"
+}

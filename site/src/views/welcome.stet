@@ -1,5 +1,7 @@
 // How to play: a notice for the empty desk, and a handbook that has the details.
 import widgets/dialog
+import widgets/shortcuts
+import ../commands
 import ../rules/cards { Card, Permit, deck }
 import ../rules/circles { Paper, desk_size, payout }
 import ../session
@@ -67,6 +69,10 @@ pub view Handbook(on.close) {
     <ul class="payouts">
       for size in 2..=desk_size { <li><Seal size={size}/><b>"{payout(size)}"</b></li> }
     </ul>
+    <details>
+      <summary>"Keyboard shortcuts"</summary>
+      <shortcuts.Sheet commands={commands.all}/>
+    </details>
     <footer><button class="primary" on.click={on.close()}>"Understood"</button></footer>
   </dialog.Dialog>
 }
