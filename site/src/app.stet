@@ -4,6 +4,7 @@ import widgets/toasts
 import widgets/tooltips
 import ./commands
 import ./session
+import ./sound
 import ./views/cabinet { Cabinet }
 import ./views/controls { Controls, Totals }
 import ./views/desktop { Desktop }
@@ -33,17 +34,7 @@ fn press(event: KeyEvent) {
 
 view Page() {
   <main class="office light" on.keydown={press(event)}>
-    <header>
-      <h1>"Permit Office Patience"</h1>
-      <Tool
-        label="Take back"
-        icon={icons.undo_2}
-        disabled={not session.can_take_back}
-        on.click={session.take_back()}
-      />
-      <Tool label="New game" icon={icons.folder_open} on.click={@panel = :cabinet}/>
-      <Tool label="How to play" icon={icons.circle_question_mark} on.click={@panel = :handbook}/>
-    </header>
+    <Header/>
     <div class="desk-area"><Desktop/></div>
     <div class="counter">
       <Totals/>
@@ -57,6 +48,25 @@ view Page() {
     <toasts.ToastList/>
     <tooltips.Tooltips/>
   </main>
+}
+
+view Header() {
+  <header>
+    <h1>"Permit Office Patience"</h1>
+    <Tool
+      label="Take back"
+      icon={icons.undo_2}
+      disabled={not session.can_take_back}
+      on.click={session.take_back()}
+    />
+    <Tool
+      label={if sound.is_muted { "Turn sound on" } else { "Turn sound off" }}
+      icon={if sound.is_muted { icons.volume_x } else { icons.volume_2 }}
+      on.click={sound.toggle()}
+    />
+    <Tool label="New game" icon={icons.folder_open} on.click={@panel = :cabinet}/>
+    <Tool label="How to play" icon={icons.circle_question_mark} on.click={@panel = :handbook}/>
+  </header>
 }
 
 view Tool(label: Str, icon: icons.Drawing, ...button) {

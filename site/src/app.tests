@@ -66,3 +66,10 @@ test "keys don't play the game behind the handbook" {
   tab.click("Understood")
   expect text_of(tab, "#day") == "1 of 48"
 }
+
+test "the sound stays off after a reload" {
+  tab = open_tab("/")
+  tab.click("Turn sound off")
+  tab.reload()
+  expect tab.is_visible("Turn sound on")
+}

@@ -1,7 +1,8 @@
-// What's left to look at for a moment after a move. The game itself has already gone on, so
+// What's seen and heard for a moment after a move. The game itself has already gone on, so
 // nothing here can hold up or undo the next move.
 import ./rules/circles { Paper }
 import ./rules/game { Game, Move }
+import ./sound
 
 // This is as long as the slowest animation in views/leaving.css.
 const lingering = 1.8s
@@ -25,6 +26,16 @@ pub action show(before: Game, move: Move) {
 
   await sleep(lingering)
   @departures.retain(departure => departure.serial != serial)
+}
+
+pub fn make_sound(before: Game, move: Move, after: Game) {
+  match move {
+    :draw => sound.flick()
+    :stamp(ids) => sound.stamp(ids.size)
+    :shred(_) => sound.shredder()
+  }
+
+  if after.circle().size > before.circle().size { sound.bell(after.circle().size) }
 }
 
 pub fn clear() { @departures.clear() }

@@ -42,6 +42,7 @@ fn play(move: Move) {
   if not @saved.change(it => it.play(move)) { return }
   put_back()
   effects.show(before, move)
+  effects.make_sound(before, move, @current)
 }
 
 // Forgets whatever belonged to the position that was on the desk before.

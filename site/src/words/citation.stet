@@ -26,7 +26,7 @@ pub fn reasoning(circle: [Paper]) -> Text {
 }
 
 fn loop_from(start: Paper, circle: [Paper]) -> List<Permit> {
-  var trail = List<Permit>(), card = start.card
+  var trail = List<Permit>(), card = copy start.card
   loop {
     if trail.find(card.grant) is some(index) { return trail[index..] }
     trail.push(card.grant)
