@@ -73,3 +73,17 @@ test "the sound stays off after a reload" {
   tab.reload()
   expect tab.is_visible("Turn sound on")
 }
+
+test "every move works with the sound on" {
+  tab = open_on_day(9)
+  tab.click("Turn sound on")
+  draw(tab)
+  shred(tab, 2)
+  stamp(tab)
+  expect text_of(tab, "#score") == "260"
+}
+
+test "clicking about at random breaks nothing" {
+  set_time_limit(120s)
+  open_on_day(10).run_random_steps(60)
+}

@@ -16,6 +16,9 @@ import test_tabs { BrowserTab, css, open_tab }
 pub fn open_on_day(day: Int) -> BrowserTab {
   tab = open_tab("/")
   tab.store(:local, "permit-office", `{"file":3}`)
+
+  // Sound would move every test to Chromium, which is slower.
+  tab.store(:local, "permit-office-muted", "true")
   for _ in 0..day { draw(tab) }
   tab
 }

@@ -44,11 +44,16 @@ view DrawButton() {
   </button>
 }
 
+// After picked cards have been stamped, the rest of a double click would stamp what was kept back.
+fn stamp_once(event: PointerEvent) {
+  if event.click_count < 2 { session.stamp() }
+}
+
 view StampButton() {
   size = session.proposed.size
   is_ready = can_stamp(session.proposed)
 
-  <button id="stamp" class="move" disabled={not is_ready} on.click={session.stamp()}>
+  <button id="stamp" class="move" disabled={not is_ready} on.click={stamp_once(event)}>
     <Icon name={icons.stamp}/>
     <b>
       if is_ready { "Stamp {size}" } else { "Stamp" }

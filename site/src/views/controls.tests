@@ -29,6 +29,14 @@ test "picked cards can be stamped only if they justify one another" {
   expect seats_with(tab, ".in-circle") == [3, 5, 7]
 }
 
+test "a double click stamps the picked cards, and not the circle that's left" {
+  tab = open_on_day(10)
+  pick(tab, 1)
+  pick(tab, 6)
+  tab.double_click(css("#stamp"))
+  expect seats_with(tab, ".in-circle") == [3, 5, 7]
+}
+
 test "picked cards are put back by the link, or by a draw" {
   tab = open_on_day(7)
   pick(tab, 4)
