@@ -49,6 +49,8 @@
 
 .met .box { border-color: var(--green); background: var(--green); color: white }
 .box :global(svg) { width: 0.95em; height: 0.95em; stroke-width: 4 }
+.pending .box { border-color: #c4962c; background: var(--brass); color: var(--ink) }
+.pending .box :global(svg) { width: 0.8em; height: 0.8em; stroke-width: 3 }
 
 .term {
   display: flex;

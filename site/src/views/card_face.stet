@@ -1,9 +1,18 @@
 // What's printed on a card.
 import icons { Icon }
+import ../rules/cards { Permit }
 import ../rules/circles { Paper, grants }
 import ./emblem { Emblem }
 
-// A demand is ticked if one of the papers in `beside` grants it.
+// A demand is pending if the only papers that grant it are held up themselves.
+type State = met | pending | missing
+
+fn state_of(demand: Permit, papers: [Paper]) -> State {
+  if grants(circles.largest(papers), demand) { return :met }
+  if grants(papers, demand) { :pending } else { :missing }
+}
+
+// `beside` has the papers that may meet this one's demands.
 pub view CardFace(paper: Paper, beside: [Paper]) {
   card = paper.card
 
@@ -14,14 +23,7 @@ pub view CardFace(paper: Paper, beside: [Paper]) {
     </span>
     <span class="demands">
       for demand in card.demands {
-        <span class="demand" class.met={grants(beside, demand)} style.color={emblem.color(demand)}>
-          <i>"needs"</i>
-          <Emblem permit={demand}/>
-          <b>{demand.label}</b>
-          <span class="box">
-            if grants(beside, demand) { <Icon name={icons.check}/> }
-          </span>
-        </span>
+        <Demand permit={demand} state={state_of(demand, beside)}/>
       }
     </span>
     <span class="term">
@@ -33,16 +35,27 @@ pub view CardFace(paper: Paper, beside: [Paper]) {
   </span>
 }
 
+view Demand(permit: Permit, state: State) {
+  <span class="demand {state.name}" style.color={emblem.color(permit)}>
+    <i>"needs"</i>
+    <Emblem permit={permit}/>
+    <b>{permit.label}</b>
+    <span class="box">
+      if state == :met { <Icon name={icons.check}/> }
+      if state == :pending { <Icon name={icons.hourglass}/> }
+    </span>
+  </span>
+}
+
 fn time_left(paper: Paper) -> Text {
   if paper.days_left() == 1 { "Last day" } else { "{paper.days_left()} days" }
 }
 
 // The same, for a screen reader.
 pub fn describe(paper: Paper, beside: [Paper]) -> Text {
-  demands = paper.card.demands.map(demand => if grants(beside, demand) {
-    "{demand.label}"
-  } else {
-    "{demand.label} (missing)"
+  demands = paper.card.demands.map(demand => {
+    state = state_of(demand, beside)
+    if state == :met { "{demand.label}" } else { "{demand.label} ({state.name})" }
   })
 
   "{paper.card.grant.label} Permit, needs {demands.join(" and ")}, {time_left(paper)}"

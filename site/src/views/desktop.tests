@@ -6,9 +6,10 @@ with test_tabs
 test "a card shows its grant, its demands and which of those are on the desk" {
   tab = open_on_day(8)
   expect tab.texts(css("[data-seat='4'] .paper b")) == ["Dog", "Fence", "Moat", "8 days"]
-  expect tab.texts(css("[data-seat='4'] .met b")) == ["Fence"]
+  expect tab.texts(css("[data-seat='4'] .pending b")) == ["Fence"]
   expect tab.count(css("[data-seat='4'] .pips .left")) == 8
-  expect tab.is_visible("Dog Permit, needs Fence and Moat (missing), 8 days")
+  expect seats_with(tab, ".met") == [3, 5, 7]
+  expect tab.is_visible("Dog Permit, needs Fence (pending) and Moat (missing), 8 days")
   expect tab.is_visible("Party Permit, needs Noise, 8 days, in the circle")
 }
 

@@ -56,6 +56,9 @@ pub view Handbook(on.close) {
         "The largest such group is lit up and tied in red tape. To stamp only part of it, pick those cards first."
       </li>
       <li>
+        "A tick marks a need that's met. An hourglass means that the permit is on the desk, but is held up by needs of its own."
+      </li>
+      <li>
         "Each draw ages every waiting card by one day. A card on its last day expires just before the new one arrives."
       </li>
       <li>
