@@ -24,6 +24,9 @@ body {
 
 button { touch-action: manipulation }
 
+dialog { background: var(--paper) }
+dialog h2 { font: 700 1.6rem/1.2 var(--font-heading) }
+
 .sheet {
   padding: 10px 14px;
   border-radius: 3px;

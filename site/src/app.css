@@ -3,7 +3,7 @@
   display: grid;
   grid-template:
     "desk header" auto
-    "desk counter" 1fr / minmax(0, max(660px, calc((100dvh - 32px) * 1.285))) 360px;
+    "desk counter" 1fr / minmax(0, max(660px, calc((100dvh - 32px) * 1.285))) var(--counter-width, 360px);
   justify-content: center;
   gap: 10px 22px;
   min-height: 100dvh;
@@ -18,6 +18,13 @@ h1 { margin: 0 auto 0 0; font: 700 1.35rem/1.1 var(--font-heading) }
 .desk-area { grid-area: desk }
 .counter { grid-area: counter; display: flex; flex-direction: column; gap: 12px }
 
+@media (min-width: 1600px) and (min-height: 880px) {
+  .office { --counter-width: 440px }
+  .counter { zoom: 1.22 }
+  h1 { font-size: 1.7rem }
+}
+
+/* The counter goes below the desk, which leaves room for the two moves. */
 @media (max-width: 999px) {
   .office {
     display: flex;
@@ -27,5 +34,11 @@ h1 { margin: 0 auto 0 0; font: 700 1.35rem/1.1 var(--font-heading) }
   }
 
   header { order: -2 }
+  h1 { font-size: clamp(1rem, 5vw, 1.35rem) }
   .counter { display: contents }
+  .desk-area { align-self: center; width: min(100%, max(580px, (100dvh - 215px) * 1.285)) }
+}
+
+@media (max-width: 639px) {
+  .desk-area { width: min(100%, max(320px, (100dvh - 205px) * 0.76)) }
 }

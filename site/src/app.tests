@@ -1,4 +1,4 @@
-import test_tabs { open_tab }
+import test_tabs { css, open_tab }
 import ./playing { draw, open_on_day, pick, seats_with, shred, stamp, text_of }
 
 with test_tabs
@@ -86,4 +86,17 @@ test "every move works with the sound on" {
 test "clicking about at random breaks nothing" {
   set_time_limit(120s)
   open_on_day(10).run_random_steps(60)
+}
+
+test "the whole desk and both moves fit on a phone, a tablet and a laptop" {
+  set_time_limit(120s)
+  tab = open_on_day(10)
+  for (width, height) in [(375, 667), (820, 1100), (1366, 700)] {
+    tab.resize(width, height)
+    expect not tab.overflows_horizontally(css("html"))
+    for part in [".desk", "#draw", "#stamp"] {
+      box = tab.bounding_box(css(part))
+      expect box.y + box.height <= F64(height)
+    }
+  }
 }

@@ -39,9 +39,9 @@ pub view Cabinet(on.close) {
 
 view Records() {
   live columns = [
-    data_table.column("file", "File"),
-    data_table.column("largest_circle", "Largest circle", numeric: true),
-    data_table.column("score", "Points", numeric: true),
+    data_table.column("file", "File", width: 96),
+    data_table.column("largest_circle", "Circle", width: 84, numeric: true),
+    data_table.column("score", "Points", width: 92, numeric: true),
   ]
   live table = data_table.table(
     session.records,

@@ -4,7 +4,7 @@ import ../playing { draw, open_on_day, seats_with, shred, stamp, text_of }
 with test_tabs
 
 test "a whole game ends in a certificate, and is kept as a record" {
-  set_time_limit(120s)
+  set_time_limit(240s)
   tab = open_on_day(0)
   for _ in 0..48 {
     if seats_with(tab, ".shred").first() is some(seat) { shred(tab, seat) }

@@ -41,9 +41,12 @@ dd small { color: #cfc3a8; font-size: 0.8rem }
 .move b { font: 700 1.15rem/1.2 var(--font-heading) }
 .move small { color: inherit; font-size: 0.82rem; line-height: 1.2 }
 
-/* On a small screen, the two moves stay within reach. */
 @media (max-width: 999px) {
   .totals { order: -1; padding-block: 2px }
+}
+
+/* The two moves stay within reach, unless they would hide much of the desk. */
+@media (max-width: 999px) and (min-height: 520px) {
   .controls { position: sticky; bottom: 0; z-index: 5; padding: 4px 0 8px; background: var(--wall) }
 }
 

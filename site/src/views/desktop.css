@@ -27,6 +27,7 @@
   display: grid;
   padding: 8px;
   overflow: auto;
+  background: #12281f66;
 }
 
 .place {
@@ -79,7 +80,7 @@
   content: "Picked";
   position: absolute;
   top: -0.9em;
-  left: -0.3em;
+  left: 1em;
   padding: 0.2em 0.6em;
   border-radius: 0.2em;
   background: #d5e9ff;

@@ -71,6 +71,7 @@ view WaitingCard(paper: Paper) {
     class.in-circle={is_in_circle}
     aria-label={if is_in_circle { "{description}, in the circle" } else { description }}
     aria-pressed={session.picked.has(paper)}
+    disabled={session.current.is_over()}
     on.click={session.toggle_pick(paper.card.id)}
   >
     <CardFace paper={paper} beside={papers}/>

@@ -35,8 +35,8 @@ test "red tape joins the circle's cards, and thread joins the others" {
   tab = open_on_day(6)
   expect tab.count(css(".thread")) == 2 and tab.count(css(".tape")) == 2
 
-  // Seat 3's pin is at (804, 385), and seat 5's is at (544, 590).
-  expect tab.count(css(".ribbon[d^='M804 385'][d$='544 590']")) == 1
-  expect tab.count(css(".ribbon[d^='M544 590'][d$='804 385']")) == 1
-  expect tab.count(css(".ribbon[d^='M544 590'] ~ .arrow[transform$='rotate(-38)']")) == 1
+  // Seat 3's pin is at (800, 385), and seat 5's is at (540, 586).
+  expect tab.count(css(".ribbon[d^='M800 385'][d$='540 586']")) == 1
+  expect tab.count(css(".ribbon[d^='M540 586'][d$='800 385']")) == 1
+  expect tab.count(css(".ribbon[d^='M540 586'] ~ .arrow[transform$='rotate(-38)']")) == 1
 }

@@ -19,6 +19,9 @@ pub table Shape | width: F64 | height: F64 {
 pub const card_width = 172.0
 pub const card_height = 156.0
 
+// A pin stands this far out from its card, to keep clear of the print.
+const pin_gap = 4.0
+
 // The middle of each seat, clockwise from the top.
 const wide_seats = [
   (500, 100), (750, 152), (890, 340), (850, 532), (630, 668), (370, 668), (150, 532), (110, 340),
@@ -40,9 +43,10 @@ pub fn Shape.seat(self, seat: Seat) -> Point {
 // Tape is pinned to the point of a card that's nearest the middle of the desk.
 pub fn Shape.pin(self, seat: Seat) -> Point {
   at = @seat(seat)
+  (across, down) = (card_width / 2.0 + pin_gap, card_height / 2.0 + pin_gap)
   Point {
-    x: @middle().x.clamp(at.x - card_width / 2.0, at.x + card_width / 2.0),
-    y: @middle().y.clamp(at.y - card_height / 2.0, at.y + card_height / 2.0),
+    x: @middle().x.clamp(at.x - across, at.x + across),
+    y: @middle().y.clamp(at.y - down, at.y + down),
   }
 }
 
