@@ -11,6 +11,8 @@ pub fn about(current: Game, picked: [Paper]) -> Text {
     return "The in-tray is empty. Stamp the last circle to finish."
   }
 
+  if current.desk.papers.is_empty() { return "A clear desk. Draw, before someone notices." }
+
   size = current.circle().size
   if size == desk_size {
     return "All nine justify one another. Magnificent. Stamp them!"

@@ -17,3 +17,9 @@ test "the advice is to stamp when there's nothing to wait for" {
   expect about(drawn("dog>fence fence>dog", 2), []).starts_with("The in-tray is empty.")
   expect about(drawn("dog>fence fence>dog ".repeat(5).trim(), 9), []).starts_with("All nine")
 }
+
+test "a desk that has been cleared isn't said to lack anything" {
+  var current = drawn("dog>fence fence>dog hole>moat", 2)
+  expect current.play(:stamp([0, 1]))
+  expect about(current, []).starts_with("A clear desk.")
+}

@@ -19,7 +19,7 @@ table reason(grant: Permit, demand: Permit) -> Str {
   :moat   | :party  => "for gatherings of three or more ducks"
   :moat   | :fence  => "for the safety of invaders"
   :castle | :ghost  => "to meet the heritage code"
-  :castle | :moat   => "or the drawbridge is just a door"
+  :castle | :moat   => "lest the drawbridge be just a door"
   :castle | :noise  => "for the trumpets"
   :castle | :hole   => "for the dungeon"
   :ghost  | :party  => "for the raising of spirits"
