@@ -17,7 +17,7 @@ test "a whole game ends in a certificate, and is kept as a record" {
   expect text_of(tab, ".certificate h2, .outcome")
     == "Senior Registrar | for coming second, with 480 points"
   expect text_of(tab, ".audit") == "22 stamped · 19 expired · 1 shredded · 6 still waiting"
-  expect tab.count(css(".medal")) == 5
+  expect tab.count(css(".medal")) == 5 and tab.count(css(".rosette .link")) == 7
   expect tab.is_disabled(css("#draw")) and tab.is_disabled("Take back")
 
   tab.click("Copy result")

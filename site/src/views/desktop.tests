@@ -40,3 +40,8 @@ test "red tape joins the circle's cards, and thread joins the others" {
   expect tab.count(css(".ribbon[d^='M540 586'][d$='800 385']")) == 1
   expect tab.count(css(".ribbon[d^='M540 586'] ~ .arrow[transform$='rotate(-38)']")) == 1
 }
+
+test "tape runs from the card that grants a permit to the one that demands it" {
+  // The Party in seat 3 vouches for the Noise in seat 7, whose pin is at (240, 450).
+  expect open_on_day(7).count(css(".ribbon[d^='M800 385'][d$='240 450']")) == 1
+}

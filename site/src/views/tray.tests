@@ -1,5 +1,5 @@
 import test_tabs { css }
-import ../playing { open_on_day, text_of }
+import ../playing { draw, open_on_day, shred, text_of }
 
 with test_tabs
 
@@ -19,4 +19,13 @@ test "the odds of growing count every card that would join or make a circle" {
   expect text_of(tab, ".forecast p") == "9 of 42 would grow the circle, and 0 shrink it."
   expect tab.attribute(css(".odds .grows"), "style") == "flex-grow: 9;"
   expect tab.attribute(css(".odds .shrinks"), "style") == "flex-grow: 0;"
+}
+
+test "the odds of shrinking count the cards that wouldn't replace one that expires" {
+  tab = open_on_day(10)
+  shred(tab, 2)
+  draw(tab)
+
+  // Three Holes would join and bring a Fence with them, and eleven other cards would join alone.
+  expect text_of(tab, ".forecast p") == "3 of 37 would grow the circle, and 23 shrink it."
 }
