@@ -1,4 +1,4 @@
-import test_tabs { css, open_tab }
+import test_tabs { BrowserTab, css, open_tab }
 import ./playing { draw, open_on_day, pick, seats_with, shred, stamp, text_of }
 
 with test_tabs
@@ -57,6 +57,31 @@ test "the game can be played from the keyboard, even once the focused button is 
   expect text_of(tab, "#score") == "0"
   for key in ["escape", "s", "d"] { tab.press(key) }
   expect text_of(tab, "#day, #score") == "11 of 48 | 260"
+}
+
+fn hold(tab: BrowserTab, key: Str) {
+  tab.key_down(key)
+  for _ in 0..3 { tab.key_repeat(key) }
+  tab.key_up(key)
+}
+
+test "a key that's held down draws one card" {
+  key = each("d", "space", "enter")
+  tab = open_on_day(1)
+  tab.focus(css("#draw"))
+  hold(tab, key)
+  expect text_of(tab, "#day") == "2 of 48"
+  hold(tab, key)
+  expect text_of(tab, "#day") == "3 of 48"
+}
+
+test "a key that's held down stamps the picked cards, and not the circle that's left" {
+  tab = open_on_day(10)
+  pick(tab, 1)
+  pick(tab, 6)
+  tab.focus(css("#stamp"))
+  hold(tab, each("s", "space", "enter"))
+  expect seats_with(tab, ".in-circle") == [3, 5, 7]
 }
 
 test "keys don't play the game behind the handbook" {
