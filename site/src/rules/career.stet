@@ -16,6 +16,10 @@ pub Career is Json
 
 // Everyone who plays on the same date gets the same file, such as 20270108.
 pub fn file_of_the_day(date: time.Date) -> FileNumber {
+  // The date can be read back, so no two dates share a file.
+  claim result / 10_000 == date.year and result / 100 % 100 == date.month
+  claim result % 100 == date.day
+
   Int(date.year) * 10_000 + Int(date.month) * 100 + Int(date.day)
 }
 

@@ -1,7 +1,14 @@
-import test_tabs { css }
+import test_tabs { BrowserTab, css, open_blank_tab, wait }
 import ../playing { draw, open_on_day, pick, text_of }
 
 with test_tabs
+
+fn open_by(tab: BrowserTab, button: Str) {
+  tab.click("New game")
+  tab.click(button)
+}
+
+fn file_shown(tab: BrowserTab) -> Text { tab.texts(css("h2 small", showing: "File")).join("") }
 
 test "a file can be opened by its number" {
   tab = open_on_day(6)
@@ -28,10 +35,38 @@ test "each button starts a game on day 0" {
   set_time_limit(120s)
   button = each("Today's file", "A random file", "This file again")
   tab = open_on_day(2)
-  tab.click("New game")
-  tab.click(button)
+  open_by(tab, button)
   expect text_of(tab, "#day") == "0 of 48"
   expect tab.is_visible("File 3, to date") == (button == "This file again")
+}
+
+// A test's clock starts at 09:00 UTC on 2027-03-01, which is an hour before midnight in Honolulu.
+test "today's file follows the player's own date, even if the page has been open overnight" {
+  set_time_limit(120s)
+  tab = open_blank_tab()
+  tab.set_time_zone("Pacific/Honolulu")
+  tab.visit("/")
+  expect file_shown(tab) == "File 20270228, to date"
+  open_by(tab, "A random file")
+  open_by(tab, "Today's file")
+  expect file_shown(tab) == "File 20270228, to date"
+
+  wait(61m)
+  expect file_shown(tab) == "File 20270228, to date"
+  open_by(tab, "Today's file")
+  expect file_shown(tab) == "File 20270301, to date"
+}
+
+test "a random file is another one each time" {
+  set_time_limit(120s)
+  tab = open_on_day(0)
+  var seen = Set<Text>()
+  for _ in 0..3 {
+    open_by(tab, "A random file")
+    seen.add(file_shown(tab))
+  }
+
+  expect seen.size == 3
 }
 
 test "past scores are listed, best first" {
