@@ -1,3 +1,6 @@
+import random
+import ./model { Model }
+
 test "the file of the day is its date" {
   expect time.Date.parse("2027-01-08").map(date => Int(file_of_the_day(date))) == 20270108
 }
@@ -15,4 +18,63 @@ test "a move that's refused isn't saved" {
   var career = Career { file: 3 }
   expect career.play(:draw) and not career.play(:stamp([42]))
   expect career.moves == [:draw]
+}
+
+// Many of these moves aren't allowed. Good stamps are rare, so that the desk often fills.
+fn random_move(model: Model, edit rng: random.Rng) -> Move {
+  ids = model.waiting.map(card => card.id) + [rng.below(50)]
+  match rng.below(12) {
+    0 => {
+      circles = model.circles()
+      if circles.is_empty() { return :stamp([]) }
+      :stamp(circles[rng.below(circles.size)].map(card => card.id))
+    }
+    1..=2 => :stamp(List.filled_by(rng.below(9), _ => ids[rng.below(ids.size)]))
+    3..=5 => :shred(ids[rng.below(ids.size)])
+    else => :draw
+  }
+}
+
+fn expect_alike(played: Game, model: Model) {
+  expect played.desk.papers.map(paper => (paper.card, paper.days_left()))
+    == model.waiting.map(card => (card, model.days_left(card)))
+  expect played.circle().map(paper => paper.card) == model.largest()
+  expect (played.day, played.score(), played.expired, played.shredded)
+    == (model.day, model.score(), model.expired, model.shredded)
+  expect (played.can_draw(), played.is_jammed(), played.is_over())
+    == (model.can_draw(), model.can_shred(), model.is_over())
+}
+
+test "a whole game, with refused moves and Take back, agrees with the model" (
+  file: FileNumber,
+  seed: u32,
+) {
+  set_time_limit(120s)
+  var career = Career { file }, model = Model { deal: cards.shuffled(file) }
+  var since_draw = List<Model>(), rng = random.new(seed)
+  while not model.is_over() {
+    expect career.records == [] and career.can_take_back() == not since_draw.is_empty()
+    if rng.below(8) == 0 {
+      career.take_back()
+      if since_draw.pop() is some(earlier) { model = earlier }
+    } else {
+      (move, before) = (random_move(model, edit rng), copy model)
+      is_allowed = match move {
+        :draw => model.draw()
+        :stamp(ids) => model.stamp(ids)
+        :shred(id) => model.shred(id)
+      }
+
+      expect career.play(move) == is_allowed
+      if not is_allowed { continue }
+      if move == :draw { since_draw.clear() } else { since_draw.push(before) }
+    }
+
+    expect_alike(career.game(), model)
+  }
+
+  largest_circle = model.stamped_sizes.max() else 0
+  expect career.records == [Record { file, score: model.score(), largest_circle }]
+  expect not career.can_take_back()
+  expect json.decode<Career>(json.encode(career)) == career
 }

@@ -1,0 +1,75 @@
+// A slow, plain version of the game, written from README.md, for tests to compare with. It shares
+// only the cards with the real rules, so that one slip can't change both.
+import ./cards { Card }
+
+const points_by_size = [0, 0, 20, 50, 100, 170, 260, 380, 540, 750]
+
+pub data Model {
+  deal: List<Card>,
+  day: Int = 0,
+  waiting: List<Card> = [],
+  stamped_sizes: List<Int> = [],
+  expired: Int = 0,
+  shredded: Int = 0,
+}
+
+pub fn points(size: Int) -> Int { points_by_size[size] }
+
+pub fn is_circle(group: [Card]) -> Bool {
+  for card in group {
+    for demand in card.demands {
+      if not group.any(other => other.id != card.id and other.grant == demand) { return false }
+    }
+  }
+
+  not group.is_empty()
+}
+
+// Tries every group on the desk.
+pub fn Model.circles(self) -> List<List<Card>> {
+  var groups: List<List<Card>> = [[]]
+  for card in @waiting { groups += groups.map(group => group + [card]) }
+  groups.filter(group => is_circle(group))
+}
+
+pub fn Model.largest(self) -> List<Card> { @circles().max_by(group => group.size) else [] }
+
+pub fn Model.days_left(self, card: Card) -> Int {
+  arrived = 1 + (@deal.find(card) else panic("the card was dealt"))
+  arrived + card.term - @day
+}
+
+pub fn Model.score(self) -> Int { @stamped_sizes.sum(points) }
+
+fn Model.is_full(self) -> Bool { @waiting.count(card => @days_left(card) > 1) == 9 }
+
+pub fn Model.can_draw(self) -> Bool { @day < @deal.size and not @is_full() }
+
+pub fn Model.can_shred(self) -> Bool { @day < @deal.size and @is_full() }
+
+pub fn Model.is_over(self) -> Bool { @day == @deal.size and @circles().is_empty() }
+
+// Each of the three moves returns false if it isn't allowed.
+pub fn Model.draw(edit self) -> Bool {
+  if not @can_draw() { return false }
+  @day += 1
+  @expired += @waiting.count(card => @days_left(card) == 0)
+  @waiting = @waiting.filter(card => @days_left(card) > 0) + [@deal[@day - 1]]
+  true
+}
+
+pub fn Model.stamp(edit self, ids: [Int]) -> Bool {
+  group = @waiting.filter(card => ids.has(card.id))
+  if not is_circle(group) { return false }
+  @stamped_sizes.push(group.size)
+  @waiting.retain(card => not group.has(card))
+  true
+}
+
+pub fn Model.shred(edit self, id: Int) -> Bool {
+  index = @waiting.find_where(card => card.id == id) else return false
+  if not @can_shred() { return false }
+  @waiting.remove(index)
+  @shredded += 1
+  true
+}
