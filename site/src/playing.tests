@@ -1,4 +1,4 @@
-// Steps that the page tests share. They play file 3, whose first days were worked out by hand:
+// Steps that the page tests share. Most play file 3, whose first days were worked out by hand:
 //
 //   day  seat  card                 term  largest circle, by seat
 //    1    1    Noise < Dog            7
@@ -13,9 +13,9 @@
 //   10    6    Dog < Fence           10   1 3 5 6 7 9   (the desk is jammed)
 import test_tabs { BrowserTab, css, open_tab }
 
-pub fn open_on_day(day: Int) -> BrowserTab {
+pub fn open_on_day(day: Int, file: Int = 3) -> BrowserTab {
   tab = open_tab("/")
-  tab.store(:local, "permit-office", `{"file":3}`)
+  tab.store(:local, "permit-office", `{"file":` + "{file}" + `}`)
 
   // Sound would move every test to Chromium, which is slower.
   tab.store(:local, "permit-office-muted", "true")

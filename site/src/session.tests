@@ -1,0 +1,124 @@
+// Whole games, played on the page and in the model side by side.
+import random
+import test_tabs { BrowserTab, css }
+import ./playing { open_on_day, pick, seats_with, text_of }
+import ./rules/cards { Card }
+import ./rules/model { Model }
+
+with test_tabs
+
+// The model has no seats, so `seats` remembers where each card first appeared, by its id.
+data Sitting { tab: BrowserTab, model: Model, seats: Map<Int, Int> = Map() }
+
+fn Sitting.new(number: FileNumber) -> Sitting {
+  Sitting { tab: open_on_day(0, file: number), model: Model { deal: cards.shuffled(number) } }
+}
+
+fn Sitting.seat_of(self, card: Card) -> Int {
+  @seats.get(card.id) else panic("the card was seated")
+}
+
+fn Sitting.seats_of(self, group: [Card]) -> List<Int> { group.map(card => @seat_of(card)).sorted() }
+
+fn Sitting.draw(edit self) {
+  playing.draw(@tab)
+  expect @model.draw()
+  newest = @model.deal[@model.day - 1]
+  taken = @seats_of(@model.waiting.filter(card => card != newest))
+  others = seats_with(@tab, ".paper").filter(seat => not taken.has(seat))
+  expect others.size == 1
+  @seats[newest.id] = others[0]
+}
+
+// Stamps only a circle that's about to lose a card or can't grow, so that large ones come up.
+fn Sitting.move_patiently(edit self) {
+  largest = @model.largest()
+  is_at_risk = largest.any(card => @model.days_left(card) == 1)
+  if is_at_risk or largest.size == 9 or @model.day == 48 {
+    playing.stamp(@tab)
+    expect @model.stamp(largest.map(card => card.id))
+  } else if @model.can_draw() {
+    @draw()
+  } else {
+    spare = copy @model.waiting.filter(card => not largest.has(card))[0]
+    playing.shred(@tab, @seat_of(spare))
+    expect @model.shred(spare.id)
+  }
+}
+
+fn Sitting.check_desk(self) {
+  (tab, waiting, largest) = (@tab, @model.waiting, @model.largest())
+  expect seats_with(tab, ".paper") == @seats_of(waiting)
+  expect seats_with(tab, ".in-circle") == @seats_of(largest)
+  expect seats_with(tab, "[aria-label$='in the circle']") == @seats_of(largest)
+  expect tab.count(css(".blotter > svg .tape")) == largest.sum(card => card.demands.size)
+
+  var printed = List<Text>()
+  for card in waiting.sorted_by(card => @seat_of(card)) {
+    days = @model.days_left(card)
+    printed.push(card.grant.label)
+    for demand in card.demands { printed.push(demand.label) }
+    printed.push(if days == 1 { "Last day" } else { "{days} days" })
+  }
+
+  expect tab.texts(css(".paper b")) == printed
+}
+
+fn Sitting.check_controls(self) {
+  expect text_of(@tab, "#day, #score") == "{@model.day} of 48 | {@model.score().with_commas()}"
+  expect @tab.is_enabled(css("#draw")) == @model.can_draw()
+  expect @tab.count(css(".shred")) == if @model.can_shred() { 9 } else { 0 }
+  expect @tab.count(css(".certificate")) == if @model.is_over() { 1 } else { 0 }
+  @check_offer(@model.largest())
+}
+
+fn Sitting.check_offer(self, group: [Card]) {
+  is_circle = model.is_circle(group)
+  expect @tab.is_enabled(css("#stamp")) == is_circle
+  offer = "Stamp {group.size} | {model.points(group.size)} points"
+  expect text_of(@tab, "#stamp b, #stamp small")
+    == if is_circle { offer } else { "Stamp | No circle" }
+}
+
+test "after every move of a game, the page shows the model's desk and its largest circle" {
+  set_time_limit(240s)
+  var sizes = Set<Int>()
+  for number in [13, 14] {
+    var sitting = Sitting(number)
+    while not sitting.model.is_over() {
+      sitting.move_patiently()
+      sitting.check_desk()
+      sitting.check_controls()
+    }
+
+    for size in sitting.model.stamped_sizes { sizes.add(size) }
+    sitting.tab.close()
+  }
+
+  // The files were chosen so that a circle of every size is highlighted and stamped.
+  for size in 2..=9 { expect sizes.has(size) }
+}
+
+test "in any file, picked cards can be stamped just when the model says so" (
+  number: FileNumber,
+  seed: u32,
+) {
+  set_time_limit(240s)
+  var sitting = Sitting(number), rng = random.new(seed)
+  for _ in 0..9 { sitting.draw() }
+  circles = sitting.model.circles()
+  var group = sitting.model.waiting.filter(_ => rng.below(2) == 0)
+  if not circles.is_empty() and rng.below(4) > 0 { group = circles[rng.below(circles.size)] }
+  if group.is_empty() { return }
+
+  for index, card in group {
+    pick(sitting.tab, sitting.seat_of(card))
+    sitting.check_offer(group[..index + 1])
+  }
+
+  sitting.check_desk()
+  sitting.tab.press("s")
+  if not sitting.model.stamp(group.map(card => card.id)) { sitting.tab.click("Put back") }
+  sitting.check_desk()
+  sitting.check_controls()
+}
