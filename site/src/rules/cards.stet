@@ -35,6 +35,8 @@ const forms = [
 pub const deck: List<Card> = print_deck()
 
 fn print_deck() -> List<Card> {
+  claim every index in 0..result.size { result[index].id == index }
+
   var cards = List<Card>()
   for grant in Permit.all {
     for form in forms {
@@ -52,8 +54,11 @@ fn Permit.round_the_ring(self, steps: Int) -> Permit {
 
 pub fn shuffled(file: FileNumber) -> List<Card> {
   claim is_permutation(result, deck)
+  claim result.all_distinct(card => card.id)
 
   var cards = deck, rng = random.new(file)
   rng.shuffle(edit cards)
+  prove deck.all_distinct(card => card.id)
+  proof permutation_distinct(cards, deck, card => card.id)
   cards
 }

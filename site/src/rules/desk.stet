@@ -8,6 +8,9 @@ const seating_order: List<Seat> = [0, 4, 8, 3, 7, 2, 6, 1, 5]
 pub type Desk { pub readonly papers: List<Paper> }
   claim @papers.size <= desk_size
   claim every paper in @papers { 0 <= paper.age < paper.card.term }
+  // A move names a card by its id, and the page finds it by its seat.
+  claim @papers.all_distinct(paper => paper.card.id)
+  claim @papers.all_distinct(paper => paper.seat)
 
 pub fn Desk.new() -> Desk { Desk { papers: [] } }
 
@@ -22,6 +25,7 @@ pub fn Desk.has_room(self) -> Bool { @lasting().size < desk_size }
 // A day passes, and the card arrives.
 pub fn Desk.receive(edit self, card: Card) {
   proved require @has_room()
+  proved require every paper in @papers { paper.card.id != card.id }
 
   // Every waiting paper ages by exactly one day, and stays unless that ends its term.
   claim @papers[..@papers.size - 1]
@@ -36,11 +40,24 @@ pub fn Desk.receive(edit self, card: Card) {
 }
 
 fn free_seat(papers: [Paper]) -> Seat {
+  proved require papers.size < desk_size
+  claim every paper in papers { paper.seat != result }
+  claim never panics
+
   free = seating_order.first_where(seat => circles.at_seat(papers, seat) is none)
+
+  // It would take nine papers to fill every seat.
+  prove if free is none { papers.size >= seating_order.size } by {
+    pigeonhole(seating_order, seat => Int(seat), papers.map(paper => Int(paper.seat)))
+  }
+
   free else panic("a desk with room has a free seat")
 }
 
 pub fn Desk.group(self, ids: [Int]) -> List<Paper> {
+  // An id never names more than one paper.
+  claim result.size <= ids.size by { pigeonhole(result, paper => paper.card.id, ids) }
+
   @papers.filter(paper => ids.has(paper.card.id))
 }
 

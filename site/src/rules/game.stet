@@ -22,10 +22,17 @@ pub type Game {
   pub readonly shredded: Int,
 }
   claim 0 <= @day <= @deal.size
+  claim @deal.all_distinct(card => card.id)
+  // Each waiting card came from the deal, and its age is the number of draws since it did.
+  claim every paper in @desk.papers {
+    paper.age < @day and paper.card == @deal[@day - 1 - paper.age]
+  }
   // The office loses nothing: each card that was drawn is waiting, stamped, expired or shredded.
   claim @day == @desk.papers.size + @stampings.sum(it => it.papers.size) + @expired + @shredded
 
 pub fn Game.new(take deal: List<Card>) -> Game {
+  proved require deal.all_distinct(card => card.id)
+
   Game { deal, day: 0, desk: Desk(), stampings: [], expired: 0, shredded: 0 }
 }
 
@@ -98,6 +105,8 @@ fn Game.shred(edit self, id: Int) -> Bool {
   claim if result {
     @desk.papers == (old @desk.papers).filter(paper => paper.card.id != id)
   }
+
+  claim if result { @desk.papers.size == (old @desk.papers).size - 1 }
 
   count = @desk.group([id]).size
   if count == 0 or not @is_jammed() { return false }
