@@ -8,7 +8,14 @@ pub type Seat = Int where 0 <= it < desk_size
 // A card that's waiting on the desk. Its age is in days.
 pub data Paper { card: Card, seat: Seat, age: Int = 0 }
 
-pub fn Paper.days_left(self) -> Int { @card.term - @age }
+pub fn Paper.days_left(self) -> Int {
+  claim @age + result == @card.term
+
+  @card.term - @age
+}
+
+// The next draw would bring its age up to its term.
+pub spec fn Paper.is_on_last_day(self) -> Bool { @age + 1 >= @card.term }
 
 pub fn at_seat(papers: [Paper], seat: Seat) -> Paper? {
   papers.first_where(paper => paper.seat == seat)
@@ -41,6 +48,8 @@ pub fn can_stamp(group: [Paper]) -> Bool {
 
 // The permits that the group demands and doesn't grant.
 pub fn missing(group: [Paper]) -> List<Permit> {
+  claim result.is_empty() == justifies_itself(group)
+
   Permit.all.filter(
     permit => group.any(paper => paper.card.demands.has(permit)) and not grants(group, permit)
   )
@@ -51,6 +60,7 @@ pub fn missing(group: [Paper]) -> List<Permit> {
 pub fn largest(papers: [Paper]) -> List<Paper> {
   claim justifies_itself(result)
   claim result.size <= papers.size and every paper in result { papers.has(paper) }
+  claim result == papers.filter(paper => result.has(paper))
   claim every group: List<Paper> {
     if justifies_itself(group) and is_within(group, papers) { is_within(group, result) }
   }
@@ -59,10 +69,27 @@ pub fn largest(papers: [Paper]) -> List<Paper> {
 
   var kept: List<Paper> = papers
   loop {
+    invariant kept == papers.filter(paper => kept.has(paper))
+
     satisfied = kept.filter(paper => is_satisfied(paper, kept))
     if satisfied.size == kept.size { return kept }
+    proof filtering_keeps_the_order(papers, kept, paper => is_satisfied(paper, kept))
     kept = satisfied
   }
+}
+
+proof fn filtering_keeps_the_order(papers: [Paper], kept: [Paper], stays: fn(Paper) -> Bool) {
+  require kept == papers.filter(paper => kept.has(paper))
+  claim kept.filter(stays) == papers.filter(paper => kept.filter(stays).has(paper))
+
+  filter_twice(papers, paper => kept.has(paper), stays)
+  filter_same(papers, it => kept.has(it) and stays(it), it => kept.filter(stays).has(it))
+}
+
+proof fn filter_twice(papers: [Paper], first: fn(Paper) -> Bool, second: fn(Paper) -> Bool) {
+  claim papers.filter(first).filter(second) == papers.filter(it => first(it) and second(it))
+
+  if papers.size > 0 { filter_twice(papers[..papers.size - 1], first, second) }
 }
 
 pub spec fn is_within(group: [Paper], papers: [Paper]) -> Bool {

@@ -6,7 +6,7 @@ import ./circles { Paper, Seat, desk_size }
 const seating_order: List<Seat> = [0, 4, 8, 3, 7, 2, 6, 1, 5]
 
 pub type Desk { pub readonly papers: List<Paper> }
-  claim @papers.size <= desk_size
+  claim @papers.size <= 9
   claim every paper in @papers { 0 <= paper.age < paper.card.term }
   // A move names a card by its id, and the page finds it by its seat.
   claim @papers.all_distinct(paper => paper.card.id)
@@ -15,12 +15,28 @@ pub type Desk { pub readonly papers: List<Paper> }
 pub fn Desk.new() -> Desk { Desk { papers: [] } }
 
 // The papers that will still be here after the next draw.
-pub fn Desk.lasting(self) -> List<Paper> { @papers.filter(paper => paper.days_left() > 1) }
+pub fn Desk.lasting(self) -> List<Paper> {
+  claim result == @papers.filter(paper => not paper.is_on_last_day())
 
-pub fn Desk.expiring(self) -> List<Paper> { @papers.filter(paper => paper.days_left() <= 1) }
+  @papers.filter(paper => paper.days_left() > 1)
+}
+
+pub fn Desk.expiring(self) -> List<Paper> {
+  claim result == @papers.filter(paper => paper.is_on_last_day())
+
+  @papers.filter(paper => paper.days_left() <= 1)
+}
 
 // A full desk still has room if a paper expires as the next card arrives.
-pub fn Desk.has_room(self) -> Bool { @lasting().size < desk_size }
+pub spec fn Desk.stays_full(self) -> Bool {
+  @papers.size == 9 and every paper in @papers { not paper.is_on_last_day() }
+}
+
+pub fn Desk.has_room(self) -> Bool {
+  claim result == not @stays_full()
+
+  @lasting().size < desk_size
+}
 
 // A day passes, and the card arrives.
 pub fn Desk.receive(edit self, card: Card) {

@@ -1,7 +1,7 @@
 // A whole game: the in-tray, the desk, and what has left it.
 import json { Json }
 import ./cards { Card }
-import ./circles { Paper, can_stamp, justifies_itself, payout }
+import ./circles { Paper, can_stamp, is_within, justifies_itself, payout }
 import ./desk { Desk }
 
 // A move names cards by their ids.
@@ -32,6 +32,7 @@ pub type Game {
 
 pub fn Game.new(take deal: List<Card>) -> Game {
   proved require deal.all_distinct(card => card.id)
+  claim result.deal == old deal and result.day == 0 and result.score() == 0
 
   Game { deal, day: 0, desk: Desk(), stampings: [], expired: 0, shredded: 0 }
 }
@@ -40,25 +41,89 @@ pub fn Game.score(self) -> Int { @stampings.sum(stamping => stamping.points()) }
 
 pub fn Game.largest_stamped(self) -> Int { @stampings.map(it => Int(it.papers.size)).max() else 0 }
 
-pub fn Game.cards_left(self) -> Int { @deal.size - @day }
+pub fn Game.cards_left(self) -> Int {
+  claim @day + result == @deal.size
+
+  @deal.size - @day
+}
 
 pub fn Game.last_drawn(self) -> Card? { @deal[..@day].last() }
 
 // The cards that haven't been drawn. They're sorted, so that no caller can peek at the next one.
 pub fn Game.unseen(self) -> List<Card> { @deal[@day..].sorted_by(card => card.id) }
 
-pub fn Game.circle(self) -> List<Paper> { circles.largest(@desk.papers) }
+pub fn Game.circle(self) -> List<Paper> {
+  claim justifies_itself(result)
 
-pub fn Game.can_draw(self) -> Bool { @cards_left() > 0 and @desk.has_room() }
+  // Its ids name just its papers, so stamping by those ids stamps what's highlighted.
+  claim result == @named(result.map(paper => paper.card.id))
+  claim every ids: List<Int> {
+    if justifies_itself(@named(ids)) {
+      is_within(@named(ids), result) and @named(ids).size <= result.size
+    }
+  }
+
+  circle = circles.largest(@desk.papers)
+  spec circle_ids = circle.map(paper => paper.card.id)
+  prove every paper in @desk.papers { circle_ids.has(paper.card.id) == circle.has(paper) }
+  prove every ids: List<Int> {
+    if is_within(@named(ids), circle) { @named(ids).size <= circle.size }
+  } by {
+    pigeonhole(@named(ids), paper => paper.card.id, circle_ids)
+  }
+
+  circle
+}
+
+pub fn Game.can_draw(self) -> Bool {
+  claim result == @allows(:draw)
+
+  @cards_left() > 0 and @desk.has_room()
+}
 
 // There's a card to draw, and nowhere to put it.
-pub fn Game.is_jammed(self) -> Bool { @cards_left() > 0 and not @desk.has_room() }
+pub fn Game.is_jammed(self) -> Bool {
+  claim result == (@day < @deal.size and @desk.stays_full())
 
-pub fn Game.is_over(self) -> Bool { @cards_left() == 0 and @circle().is_empty() }
+  @cards_left() > 0 and not @desk.has_room()
+}
+
+pub fn Game.is_over(self) -> Bool {
+  // Nobody is sent home with a move left to make, or kept at the desk without one.
+  claim result == every move: Move { not @allows(move) }
+
+  prove @allows(:draw) == @can_draw()
+  prove if @is_jammed() { @allows(:shred(@desk.papers[0].card.id)) }
+  prove @circle().is_empty() or @allows(:stamp(@circle().map(paper => paper.card.id)))
+  @cards_left() == 0 and @circle().is_empty()
+}
+
+// The waiting papers that have these ids.
+pub spec fn Game.named(self, ids: [Int]) -> [Paper] {
+  @desk.papers.filter(paper => ids.has(paper.card.id))
+}
+
+// The rules for each move. They call none of the code that they judge.
+pub spec fn Game.allows(self, move: Move) -> Bool {
+  match move {
+    :draw => @day < @deal.size and not @desk.stays_full()
+    :stamp(ids) => not @named(ids).is_empty() and justifies_itself(@named(ids))
+    :shred(id) => @day < @deal.size and @desk.stays_full() and not @named([id]).is_empty()
+  }
+}
 
 // Returns false if the move isn't allowed.
 pub fn Game.play(edit self, move: Move) -> Bool {
+  claim result == (old self).allows(move)
   claim result or identical(self, old self)
+  claim @deal == old @deal
+  claim if result {
+    match move {
+      :draw => is_draw(old self, self)
+      :stamp(ids) => is_stamp(old self, self, ids)
+      :shred(id) => is_shred(old self, self, id)
+    }
+  }
 
   match move {
     :draw => @draw()
@@ -67,14 +132,21 @@ pub fn Game.play(edit self, move: Move) -> Bool {
   }
 }
 
+// Every waiting paper ages by one day or expires, and the deal's next card arrives.
+spec fn is_draw(before: Game, after: Game) -> Bool {
+  (waiting, papers) = (before.desk.papers, after.desk.papers)
+  newest = papers.last() else return false
+  after.day == before.day + 1
+    and papers[..papers.size - 1]
+      == waiting.filter(it => not it.is_on_last_day()).map(it => Paper { ..it, age: it.age + 1 })
+    and newest.card == before.deal[before.day]
+    and newest.age == 0
+    and after.stampings == before.stampings
+    and after.shredded == before.shredded
+}
+
 fn Game.draw(edit self) -> Bool {
-  claim result == old @can_draw()
-  claim if result { @day == old @day + 1 }
-  claim if result {
-    every paper in old @desk.papers {
-      paper.days_left() == 1 or @desk.papers.has(Paper { ..paper, age: paper.age + 1 })
-    }
-  }
+  claim if result { is_draw(old self, self) }
 
   if not @can_draw() { return false }
   @expired += @desk.expiring().size
@@ -83,15 +155,21 @@ fn Game.draw(edit self) -> Bool {
   true
 }
 
-fn Game.stamp(edit self, ids: [Int]) -> Bool {
-  spec chosen = (old @desk.papers).filter(paper => ids.has(paper.card.id))
-  claim result == (not chosen.is_empty() and justifies_itself(chosen))
-  claim if result { @score() == old @score() + payout(chosen.size) }
+// Just those papers go, and no time passes.
+spec fn is_clearing(before: Game, after: Game, ids: [Int]) -> Bool {
+  after.desk.papers == before.desk.papers.filter(paper => not ids.has(paper.card.id))
+    and after.day == before.day
+    and after.expired == before.expired
+}
 
-  // Just those papers go, and the others get no older.
-  claim if result {
-    @desk.papers == (old @desk.papers).filter(it => not ids.has(it.card.id))
-  }
+spec fn is_stamp(before: Game, after: Game, ids: [Int]) -> Bool {
+  is_clearing(before, after, ids)
+    and after.score() == before.score() + payout(before.named(ids).size)
+    and after.shredded == before.shredded
+}
+
+fn Game.stamp(edit self, ids: [Int]) -> Bool {
+  claim if result { is_stamp(old self, self, ids) }
 
   papers = @desk.group(ids)
   if not can_stamp(papers) { return false }
@@ -100,13 +178,14 @@ fn Game.stamp(edit self, ids: [Int]) -> Bool {
   true
 }
 
-fn Game.shred(edit self, id: Int) -> Bool {
-  claim result == (old @is_jammed() and (old @desk.papers).any(paper => paper.card.id == id))
-  claim if result {
-    @desk.papers == (old @desk.papers).filter(paper => paper.card.id != id)
-  }
+spec fn is_shred(before: Game, after: Game, id: Int) -> Bool {
+  is_clearing(before, after, [id])
+    and after.stampings == before.stampings
+    and after.shredded == before.shredded + 1
+}
 
-  claim if result { @desk.papers.size == (old @desk.papers).size - 1 }
+fn Game.shred(edit self, id: Int) -> Bool {
+  claim if result { is_shred(old self, self, id) }
 
   count = @desk.group([id]).size
   if count == 0 or not @is_jammed() { return false }
