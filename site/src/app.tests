@@ -46,6 +46,17 @@ test "a damaged or forged save still gives a fair game" {
   expect text_of(tab, "#day, #score") == "1 of 48 | 0"
 }
 
+test "a save with two records for one file is set aside, and not erased" {
+  record = `{"file":7,"score":900,"largest_circle":9}`
+  forged = `{"file":3,"records":[` + "{record},{record}" + `]}`
+  tab = open_on_day(0)
+  tab.store(:local, "permit-office", forged)
+  tab.reload()
+  draw(tab)
+  expect text_of(tab, "#day, #score") == "1 of 48 | 0"
+  expect tab.stored(:local, "permit-office.unread") == forged
+}
+
 test "the game can be played from the keyboard, even once the focused button is disabled" {
   tab = open_on_day(10)
   tab.press("d")

@@ -10,7 +10,7 @@ import ./rules/game { Move }
 var first_file = todays_file()
 var picked_ids: List<Int> = []
 
-live saved = storage.slot("permit-office", Career { file: @first_file }, on.outside_change: tidy())
+live saved = storage.slot("permit-office", Career(@first_file), on.outside_change: tidy())
 
 pub live file = @saved.value.file
 pub live records = @saved.value.records

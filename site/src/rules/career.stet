@@ -11,8 +11,20 @@ pub data Record { file: FileNumber, score: Int, largest_circle: Int }
 pub Record is Json
 pub Record is fields.Fields
 
-pub data Career { file: FileNumber, moves: List<Move> = [], records: List<Record> = [] }
+pub type Career {
+  pub readonly file: FileNumber,
+  moves: List<Move> = [],
+  pub readonly records: List<Record> = [],
+}
+  // No file has two records. This is also checked when a save is read.
+  // allow(slow-guard): Each record takes a whole game to earn, so there are few.
+  claim every later in 0..@records.size {
+    every earlier in 0..later { @records[earlier].file != @records[later].file }
+  }
+
 pub Career is Json
+
+pub fn Career.new(file: FileNumber) -> Career { Career { file } }
 
 // Everyone who plays on the same date gets the same file, such as 20270108.
 pub fn file_of_the_day(date: time.Date) -> FileNumber {
@@ -50,6 +62,17 @@ fn Career.keep_if_best(edit self, record: Record) {
   claim every earlier in old @records {
     any kept in @records { kept.file == earlier.file and kept.score >= earlier.score }
   }
+
+  // A first finish or a better one is kept, and any other changes nothing.
+  spec is_best = every earlier in old @records {
+    earlier.file != record.file or earlier.score < record.score
+  }
+
+  claim if is_best { @records.has(record) } else { @records == old @records }
+
+  // No record is made up, and those of other files stay just as they were.
+  claim every kept in @records { kept == record or (old @records).has(kept) }
+  claim every earlier in old @records { earlier.file == record.file or @records.has(earlier) }
 
   if @records.any(it => it.file == record.file and it.score >= record.score) { return }
   @records.retain(it => it.file != record.file)
