@@ -35,7 +35,16 @@ pub fn file_of_the_day(date: time.Date) -> FileNumber {
   Int(date.year) * 10_000 + Int(date.month) * 100 + Int(date.day)
 }
 
+// The position after each of the moves has been made in turn.
+pub spec fn replay(start: Game, moves: [Move]) -> Game {
+  last = moves.last() else return start
+  replay(start, moves[..moves.size - 1]).after(last)
+}
+
 pub fn Career.game(self) -> Game {
+  claim result == replay(Game(cards.shuffled(@file)), @moves)
+  claim never panics
+
   var replayed = Game(cards.shuffled(@file))
   for move in @moves { _ = replayed.play(move) }
   replayed
@@ -43,6 +52,27 @@ pub fn Career.game(self) -> Game {
 
 // Returns false if the move isn't allowed.
 pub fn Career.play(edit self, move: Move) -> Bool {
+  claim result == (old self).game().allows(move)
+  claim result or identical(self, old self)
+  claim @file == old @file and @game() == (old self).game().after(move)
+
+  // Take back gives just what was there before, unless the move was a draw or a finish.
+  claim if result {
+    is_final = move == :draw or @game().is_over()
+    identical(@taken_back(), if is_final { self } else { old self })
+  }
+
+  // Only a finish touches the records.
+  claim if result and @game().is_over() {
+    is_recorded(old @records, @records, Record {
+      file: @file,
+      score: @game().score(),
+      largest_circle: @game().largest_stamped(),
+    })
+  } else {
+    @records == old @records
+  }
+
   var current = @game()
   if not current.play(move) { return false }
   @moves.push(move)
@@ -57,22 +87,26 @@ pub fn Career.play(edit self, move: Move) -> Bool {
   true
 }
 
+// A first finish or a better one takes its file's place, and any other changes nothing.
+spec fn is_recorded(before: [Record], after: [Record], finish: Record) -> Bool {
+  if any earlier in before {
+    earlier.file == finish.file and earlier.score >= finish.score
+  } {
+    return after == before
+  }
+
+  after.has(finish)
+    and every kept in after { kept == finish or before.has(kept) }
+    and every earlier in before { earlier.file == finish.file or after.has(earlier) }
+}
+
 fn Career.keep_if_best(edit self, record: Record) {
+  claim is_recorded(old @records, @records, record)
+
   // Playing a file again never costs anyone a record.
   claim every earlier in old @records {
     any kept in @records { kept.file == earlier.file and kept.score >= earlier.score }
   }
-
-  // A first finish or a better one is kept, and any other changes nothing.
-  spec is_best = every earlier in old @records {
-    earlier.file != record.file or earlier.score < record.score
-  }
-
-  claim if is_best { @records.has(record) } else { @records == old @records }
-
-  // No record is made up, and those of other files stay just as they were.
-  claim every kept in @records { kept == record or (old @records).has(kept) }
-  claim every earlier in old @records { earlier.file == record.file or @records.has(earlier) }
 
   if @records.any(it => it.file == record.file and it.score >= record.score) { return }
   @records.retain(it => it.file != record.file)
@@ -85,10 +119,26 @@ pub fn Career.can_take_back(self) -> Bool {
 }
 
 pub fn Career.take_back(edit self) {
+  claim @file == old @file and @records == old @records
+  claim identical(self, old self) == not (old self).can_take_back()
+
+  // Nobody gets to see a card and then unsee it, or to reopen a game that has been scored.
+  claim @game().day == (old self).game().day
+  claim if (old self).game().is_over() { identical(self, old self) }
+
   if @can_take_back() { _ = @moves.pop() }
 }
 
+// This is for claims, which can't call `take_back` themselves.
+fn Career.taken_back(self) -> Career {
+  var earlier = self
+  earlier.take_back()
+  earlier
+}
+
 pub fn Career.open(edit self, file: FileNumber) {
+  claim @file == file and @game() == Game(cards.shuffled(file)) and @records == old @records
+
   @file = file
   @moves.clear()
 }

@@ -29,6 +29,7 @@ pub type Game {
   }
   // The office loses nothing: each card that was drawn is waiting, stamped, expired or shredded.
   claim @day == @desk.papers.size + @stampings.sum(it => it.papers.size) + @expired + @shredded
+  claim @expired >= 0 and @shredded >= 0
 
 pub fn Game.new(take deal: List<Card>) -> Game {
   proved require deal.all_distinct(card => card.id)
@@ -39,7 +40,12 @@ pub fn Game.new(take deal: List<Card>) -> Game {
 
 pub fn Game.score(self) -> Int { @stampings.sum(stamping => stamping.points()) }
 
-pub fn Game.largest_stamped(self) -> Int { @stampings.map(it => Int(it.papers.size)).max() else 0 }
+pub fn Game.largest_stamped(self) -> Int {
+  claim every stamping in @stampings { stamping.papers.size <= result }
+  claim result == 0 or any stamping in @stampings { stamping.papers.size == result }
+
+  @stampings.map(it => Int(it.papers.size)).max() else 0
+}
 
 pub fn Game.cards_left(self) -> Int {
   claim @day + result == @deal.size
@@ -117,6 +123,7 @@ pub fn Game.play(edit self, move: Move) -> Bool {
   claim result == (old self).allows(move)
   claim result or identical(self, old self)
   claim @deal == old @deal
+  claim never panics
   claim if result {
     match move {
       :draw => is_draw(old self, self)
@@ -130,6 +137,13 @@ pub fn Game.play(edit self, move: Move) -> Bool {
     :stamp(ids) => @stamp(ids)
     :shred(id) => @shred(id)
   }
+}
+
+// The position that a move leads to. It's for claims, which can't call `play` themselves.
+pub fn Game.after(self, move: Move) -> Game {
+  var next = self
+  _ = next.play(move)
+  next
 }
 
 // Every waiting paper ages by one day or expires, and the deal's next card arrives.
