@@ -34,6 +34,34 @@ test "two tabs take turns at one game, and a move in one drops the other's picks
   expect text_of(second, "#day, #score") == "8 of 48 | 50"
 }
 
+test "two tabs that both stamp one circle are paid for it once" {
+  first = open_on_day(7)
+  before = first.stored(:local, "permit-office")
+  stamp(first)
+  stamped = first.stored(:local, "permit-office")
+
+  // The second tab still shows the circle, since it hasn't heard of the first one's stamp.
+  second = open_tab("/")
+  second.store(:local, "permit-office", before)
+  second.store(:local, "permit-office", stamped, is_heard: false)
+  expect text_of(second, "#score, #stamp b") == "0 | Stamp 3"
+  stamp(second)
+  expect text_of(second, "#score, #stamp b") == "50 | Stamp"
+  expect second.stored(:local, "permit-office") == stamped
+}
+
+test "the game goes on while the browser's storage is full, and is saved once there's room" {
+  tab = open_on_day(5)
+  tab.set_storage_full(true)
+  for _ in 0..2 { draw(tab) }
+  stamp(tab)
+  expect text_of(tab, "#day, #score") == "7 of 48 | 50"
+  tab.set_storage_full(false)
+  draw(tab)
+  tab.reload()
+  expect text_of(tab, "#day, #score") == "8 of 48 | 50"
+}
+
 test "a damaged or forged save still gives a fair game" {
   tab = open_tab("/")
   tab.store(

@@ -1,6 +1,6 @@
 // Whole games, played on the page and in the model side by side.
 import random
-import test_tabs { BrowserTab, css }
+import test_tabs { BrowserTab, css, in_row }
 import ./playing { open_on_day, pick, seats_with, text_of }
 import ./rules/cards { Card }
 import ./rules/model { Model }
@@ -89,6 +89,11 @@ test "after every move of a game, the page shows the model's desk and its larges
       sitting.move_patiently()
       sitting.check_desk()
       sitting.check_controls()
+    }
+
+    for rival in clerks.rivals(number) {
+      row = sitting.tab.texts(in_row(rival.clerk.title, css("strong")))
+      expect row == [rival.finished.score().with_commas()]
     }
 
     for size in sitting.model.stamped_sizes { sizes.add(size) }

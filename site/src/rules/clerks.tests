@@ -19,6 +19,8 @@ test "any file can be played to its end, with each card in a seat of its own" (
     expect Set.of(papers.map(paper => paper.seat)).size == papers.size
     expect papers.all(paper => deal[current.day - 1 - paper.age] == paper.card)
   }
+
+  expect rivals(file)[Int(clerk)] == Rival { clerk, finished: current }
 }
 
 test "over many files, patience pays better than haste or greed" {

@@ -1,5 +1,5 @@
 import test_tabs { BrowserTab, css, open_blank_tab, wait }
-import ../playing { draw, open_on_day, pick, text_of }
+import ../playing { draw, open_on_day, pick, seats_with, text_of }
 
 with test_tabs
 
@@ -67,6 +67,17 @@ test "a random file is another one each time" {
   }
 
   expect seen.size == 3
+}
+
+test "a game that's started again from the keyboard has no cards picked" {
+  set_time_limit(120s)
+  tab = open_on_day(1)
+  pick(tab, 1)
+  expect seats_with(tab, "[aria-pressed='true']") == [1]
+  tab.press("n")
+  tab.click("This file again")
+  draw(tab)
+  expect seats_with(tab, "[aria-pressed='false']") == [1]
 }
 
 test "past scores are listed, best first" {
