@@ -58,7 +58,6 @@ pub fn shuffled(file: FileNumber) -> List<Card> {
 
   var cards = deck, rng = random.new(file)
   rng.shuffle(edit cards)
-  prove deck.all_distinct(card => card.id)
   proof permutation_distinct(cards, deck, card => card.id)
   cards
 }

@@ -89,9 +89,7 @@ pub fn Career.play(edit self, move: Move) -> Bool {
 
 // A first finish or a better one takes its file's place, and any other changes nothing.
 spec fn is_recorded(before: [Record], after: [Record], finish: Record) -> Bool {
-  if any earlier in before {
-    earlier.file == finish.file and earlier.score >= finish.score
-  } {
+  if before.any(earlier => earlier.file == finish.file and earlier.score >= finish.score) {
     return after == before
   }
 

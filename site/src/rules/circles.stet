@@ -69,6 +69,7 @@ pub fn largest(papers: [Paper]) -> List<Paper> {
 
   var kept: List<Paper> = papers
   loop {
+    // Papers are only ever set aside, and never repeated or reordered.
     invariant kept == papers.filter(paper => kept.has(paper))
 
     satisfied = kept.filter(paper => is_satisfied(paper, kept))
@@ -83,7 +84,6 @@ proof fn filtering_keeps_the_order(papers: [Paper], kept: [Paper], stays: fn(Pap
   claim kept.filter(stays) == papers.filter(paper => kept.filter(stays).has(paper))
 
   filter_twice(papers, paper => kept.has(paper), stays)
-  filter_same(papers, it => kept.has(it) and stays(it), it => kept.filter(stays).has(it))
 }
 
 proof fn filter_twice(papers: [Paper], first: fn(Paper) -> Bool, second: fn(Paper) -> Bool) {
