@@ -69,15 +69,14 @@ test "a random file is another one each time" {
   expect seen.size == 3
 }
 
-test "a game that's started again from the keyboard has no cards picked" {
+test "a game that's started again from the keyboard shows nothing of the last one" {
   set_time_limit(120s)
-  tab = open_on_day(1)
-  pick(tab, 1)
-  expect seats_with(tab, "[aria-pressed='true']") == [1]
+  tab = open_on_day(7)
+  tab.press("s")
+  expect seats_with(tab, ".leaving") == [3, 5, 7]
   tab.press("n")
   tab.click("This file again")
-  draw(tab)
-  expect seats_with(tab, "[aria-pressed='false']") == [1]
+  expect tab.count(css(".paper, .leaving, .verdict")) == 0
 }
 
 test "past scores are listed, best first" {
