@@ -156,6 +156,7 @@ spec fn is_draw(before: Game, after: Game) -> Bool {
     and newest.card == before.deal[before.day]
     and newest.age == 0
     and after.stampings == before.stampings
+    and after.score() == before.score()
     and after.shredded == before.shredded
 }
 
@@ -177,7 +178,11 @@ spec fn is_clearing(before: Game, after: Game, ids: [Int]) -> Bool {
 }
 
 spec fn is_stamp(before: Game, after: Game, ids: [Int]) -> Bool {
+  latest = after.stampings.last() else return false
   is_clearing(before, after, ids)
+    and after.stampings[..after.stampings.size - 1] == before.stampings
+    and latest.papers == before.named(ids)
+    and latest.day == before.day
     and after.score() == before.score() + payout(before.named(ids).size)
     and after.shredded == before.shredded
 }
@@ -195,6 +200,7 @@ fn Game.stamp(edit self, ids: [Int]) -> Bool {
 spec fn is_shred(before: Game, after: Game, id: Int) -> Bool {
   is_clearing(before, after, [id])
     and after.stampings == before.stampings
+    and after.score() == before.score()
     and after.shredded == before.shredded + 1
 }
 
