@@ -43,31 +43,68 @@ Decided here, where the brief is silent:
 
 ## What's proved, and what's tested
 
-Proved of the code in site/src/rules, for calls that don't panic:
+### Proved
+
+These hold for the code in site/src/rules, in every game. They cover calls that don't panic, and
+`Game.play` and the replay of a save are proved never to.
+
+Moves:
 
 - A stamp is accepted exactly when the chosen group isn't empty, and every demand in it is granted
   by another card in it. It then removes just those cards, and adds the payout for their number.
-- The group that's found as the largest is on the desk, meets all its own demands, and contains
-  every other group that does. The search for it ends.
-- A draw makes every waiting card exactly one day older, removes just those whose term is up, and
-  adds the new card at age 0.
-- The desk never holds more than nine cards, or one that has expired.
-- The numbers of cards waiting, stamped, expired and shredded add up to the number drawn.
-- A move that's refused leaves the game as it was.
+- A draw is accepted exactly when there's a card left and room for it. It makes every waiting card
+  exactly one day older, removes just those whose term is up, and adds the next card at age 0.
+- A shred is accepted exactly when it names a waiting card, and the next card has no room. It
+  removes just that one.
+- Only a draw takes time, and only a stamp changes the score. A refused move changes nothing.
+- The game is over exactly when no move is allowed, so a player is never stuck.
 - Two circles pay more together than apart, and a larger circle pays more for each card.
-- A shuffle keeps the same cards, and recording a score never loses a better one.
 
-Only tested:
+The desk:
 
-- That the page passes the right cards to those rules, and shows what they answer. That includes
-  the highlight, the tape, the days left and the scores.
-- The deck's contents, the seating, and that a game can always be played to its end.
-- Which draws the odds count as growing or shrinking the circle.
-- The other clerks, the advice, the certificate, saving, two tabs at once, Take back, the keys,
-  and fitting a small screen.
+- The game's circle is on the desk, meets all its own demands, and contains every other group that
+  does. Its ids name just its own cards.
+- The desk never holds more than nine cards, one that has expired, or two with the same id or seat.
+  A card stays in its seat, and its age is the number of draws since it was dealt.
+- The numbers of cards waiting, stamped, expired and shredded add up to the number drawn.
+
+Saved games:
+
+- A shuffle keeps the same cards, and each date has a file number of its own.
+- A saved game's position is what its moves lead to, and its next move follows the rules above.
+- Take back after a stamp or a shred restores just what was there before. It never undoes a draw or
+  a finish, and never touches the records.
+- A file's first finish, or a better one, becomes its only record. Nothing else that a move does
+  changes the records, and nor does opening a file.
+
+### Only tested
+
+The proofs stop at the rules. None covers session.stet or a view, so it's only tested that the page
+passes the right cards to the rules, and shows what they answer.
+
+Several tests compare with rules/model.tests, a plain version of the game that tries every group on
+the desk. Keep it separate from the real rules.
+
+- The highlight, the cards, their days left, the amount of tape, the buttons and the score are
+  compared with the model after every move of two whole games, which stamp circles of every size.
+  Picking cards is compared on day 9 of generated files. These tests read the highlight's class and
+  label, and not its color.
+- The rules are compared with the model through generated games, and the odds of the next draw on
+  day 8 of generated files. All that's proved of the odds is that they're given when a draw is
+  allowed, and add up to the cards left.
+- Examples cover the deck's contents, the points in the table above, which free seat a card gets,
+  and which file each button opens.
+- They also cover the other clerks, the ranks, the advice, the certificate, the browser's storage,
+  two tabs at once, the keys (held or not), and fitting a small screen.
 
 The sounds are run by a test, but nobody has listened to them. The animations have been seen only
 as still pictures.
+
+### Checked as the page runs
+
+A save is checked as it's read. If it's damaged, or has two records for one file, the page starts
+afresh, and the old text is kept in storage under `permit-office.unread`. A saved move that the
+rules refuse is skipped.
 
 ## The code
 
