@@ -98,6 +98,14 @@ test "the game can be played from the keyboard, even once the focused button is 
   expect text_of(tab, "#day, #score") == "11 of 48 | 260"
 }
 
+test "U keeps the picked cards when there's nothing to take back" {
+  tab = open_on_day(10)
+  pick(tab, 1)
+  pick(tab, 6)
+  for key in ["u", "s"] { tab.press(key) }
+  expect seats_with(tab, ".in-circle") == [3, 5, 7]
+}
+
 fn hold(tab: BrowserTab, key: Str) {
   tab.key_down(key)
   for _ in 0..3 { tab.key_repeat(key) }
