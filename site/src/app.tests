@@ -1,4 +1,4 @@
-import test_tabs { BrowserTab, css, open_tab }
+import test_tabs { BrowserTab, css, open_tab, role, wait }
 import ./playing { draw, open_on_day, pick, seats_with, shred, stamp, text_of }
 
 with test_tabs
@@ -104,6 +104,24 @@ test "U keeps the picked cards when there's nothing to take back" {
   pick(tab, 6)
   for key in ["u", "s"] { tab.press(key) }
   expect seats_with(tab, ".in-circle") == [3, 5, 7]
+}
+
+// Day 10 is jammed, and stamping there gives something to take back.
+test "a key does just what its button does, which is nothing if that's disabled" {
+  set_time_limit(120s)
+  (key, button) = each(("d", css("#draw")), ("s", css("#stamp")), ("u", role(:button, "Take back")))
+  (day, has_stamped) = each((6, false), (10, false), (10, true))
+  (by_key, by_button) = (open_on_day(day), open_on_day(day, browser: "other"))
+  for tab in [by_key, by_button] {
+    if has_stamped { stamp(tab) }
+    for seat in if has_stamped { [2, 4] } else { [3, 5] } { pick(tab, seat) }
+  }
+
+  by_key.press(key)
+  if by_button.is_enabled(button) { by_button.click(button) }
+  wait(2s)
+  shown = ".desk, .counter"
+  expect text_of(by_key, shown) == text_of(by_button, shown)
 }
 
 fn hold(tab: BrowserTab, key: Str) {

@@ -13,8 +13,8 @@
 //   10    6    Dog < Fence           10   1 3 5 6 7 9   (the desk is jammed)
 import test_tabs { BrowserTab, css, open_tab }
 
-pub fn open_on_day(day: Int, file: Int = 3) -> BrowserTab {
-  tab = open_tab("/")
+pub fn open_on_day(day: Int, file: Int = 3, browser: Str = "tab") -> BrowserTab {
+  tab = open_tab("/", browser: browser)
   tab.store(:local, "permit-office", `{"file":` + "{file}" + `}`)
 
   // Sound would move every test to Chromium, which is slower.
