@@ -58,8 +58,7 @@ pub fn stamp() { play(:stamp(@proposed.map(paper => paper.card.id))) }
 pub fn shred(id: Int) { play(:shred(id)) }
 
 pub fn take_back() {
-  @saved.change(it => it.take_back())
-  tidy()
+  if @saved.change(it => it.take_back()) { tidy() }
 }
 
 pub fn toggle_pick(id: Int) {

@@ -116,21 +116,25 @@ pub fn Career.can_take_back(self) -> Bool {
   @moves.last() is some(move) and move != :draw and not @game().is_over()
 }
 
-pub fn Career.take_back(edit self) {
+// Returns false if there's nothing to take back.
+pub fn Career.take_back(edit self) -> Bool {
+  claim result == (old self).can_take_back()
   claim @file == old @file and @records == old @records
-  claim identical(self, old self) == not (old self).can_take_back()
+  claim identical(self, old self) == not result
 
   // Nobody gets to see a card and then unsee it, or to reopen a game that has been scored.
   claim @game().day == (old self).game().day
   claim if (old self).game().is_over() { identical(self, old self) }
 
-  if @can_take_back() { _ = @moves.pop() }
+  if not @can_take_back() { return false }
+  _ = @moves.pop()
+  true
 }
 
 // This is for claims, which can't call `take_back` themselves.
 fn Career.taken_back(self) -> Career {
   var earlier = self
-  earlier.take_back()
+  _ = earlier.take_back()
   earlier
 }
 

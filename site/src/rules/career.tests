@@ -55,7 +55,7 @@ test "a whole game, with refused moves and Take back, agrees with the model" (
   while not model.is_over() {
     expect career.records == [] and career.can_take_back() == not since_draw.is_empty()
     if rng.below(8) == 0 {
-      career.take_back()
+      expect career.take_back() == not since_draw.is_empty()
       if since_draw.pop() is some(earlier) { model = earlier }
     } else {
       (move, before) = (random_move(model, edit rng), copy model)
