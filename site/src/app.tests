@@ -50,6 +50,16 @@ test "two tabs that both stamp one circle are paid for it once" {
   expect second.stored(:local, "permit-office") == stamped
 }
 
+test "a tab that has fallen behind doesn't draw in a game that it isn't showing" {
+  // In file 13, the tenth draw would expire a card.
+  newer = open_on_day(9, file: 13, browser: "other").stored(:local, "permit-office")
+  tab = open_on_day(2)
+  tab.store(:local, "permit-office", newer, is_heard: false)
+  draw(tab)
+  expect text_of(tab, "#day") == "9 of 48"
+  expect seats_with(tab, ".paper .last-day") != []
+}
+
 test "the game goes on while the browser's storage is full, and is saved once there's room" {
   tab = open_on_day(5)
   tab.set_storage_full(true)
