@@ -3,7 +3,7 @@ import locale
 import storage
 import ./effects
 import ./rules/cards { FileNumber }
-import ./rules/career { Career }
+import ./rules/career { Career, Request }
 import ./rules/clerks
 import ./rules/game { Move }
 
@@ -32,14 +32,18 @@ pub fn todays_file() -> FileNumber {
 // Five digits are few enough to tell to a friend.
 pub fn random_file() -> FileNumber { 1 + Random.below(99_999) }
 
+fn submit(request: Request) -> Bool {
+  seen = copy @current
+  @saved.change(it => it.handle(request, seen))
+}
+
 pub fn open(number: FileNumber) {
-  @saved.change(it => it.open(number))
-  tidy()
+  if submit(:open(number)) { tidy() }
 }
 
 fn play(move: Move) {
   before = copy @current
-  if not @saved.change(it => it.play(move)) { return }
+  if not submit(:play(move)) { return }
   put_back()
   effects.show(before, move)
   effects.make_sound(before, move, @current)
@@ -58,7 +62,7 @@ pub fn stamp() { play(:stamp(@proposed.map(paper => paper.card.id))) }
 pub fn shred(id: Int) { play(:shred(id)) }
 
 pub fn take_back() {
-  if @saved.change(it => it.take_back()) { tidy() }
+  if submit(:take_back) { tidy() }
 }
 
 pub fn toggle_pick(id: Int) {

@@ -50,8 +50,27 @@ pub fn Career.game(self) -> Game {
   replayed
 }
 
+pub type Request = play(Move) | take_back | open(FileNumber)
+
+// This is the only way for the page to change a career. `seen` is the position that the player was
+// looking at, which another tab may have left behind. Returns false if the request is refused.
+pub fn Career.handle(edit self, request: Request, seen: Game) -> Bool {
+  // Nobody plays in, or abandons, a game that they haven't seen.
+  claim if (old self).game() != seen { not result }
+  claim result or identical(self, old self)
+
+  match request {
+    :play(move) => @play(move)
+    :take_back => @take_back()
+    :open(file) => {
+      @open(file)
+      true
+    }
+  }
+}
+
 // Returns false if the move isn't allowed.
-pub fn Career.play(edit self, move: Move) -> Bool {
+fn Career.play(edit self, move: Move) -> Bool {
   claim result == (old self).game().allows(move)
   claim result or identical(self, old self)
   claim @file == old @file and @game() == (old self).game().after(move)
@@ -117,7 +136,7 @@ pub fn Career.can_take_back(self) -> Bool {
 }
 
 // Returns false if there's nothing to take back.
-pub fn Career.take_back(edit self) -> Bool {
+fn Career.take_back(edit self) -> Bool {
   claim result == (old self).can_take_back()
   claim @file == old @file and @records == old @records
   claim identical(self, old self) == not result
@@ -138,7 +157,7 @@ fn Career.taken_back(self) -> Career {
   earlier
 }
 
-pub fn Career.open(edit self, file: FileNumber) {
+fn Career.open(edit self, file: FileNumber) {
   claim @file == file and @game() == Game(cards.shuffled(file)) and @records == old @records
 
   @file = file
