@@ -60,6 +60,19 @@ test "a tab that has fallen behind doesn't draw in a game that it isn't showing"
   expect seats_with(tab, ".paper .last-day") != []
 }
 
+test "any move in a tab that has fallen behind just brings it up to date" {
+  (ahead, behind) = (open_on_day(10, browser: "other"), open_on_day(6))
+  shred(ahead, 2)
+  newer = ahead.stored(:local, "permit-office")
+  for seat in [3, 5] { pick(behind, seat) }
+  behind.store(:local, "permit-office", newer, is_heard: false)
+  behind.press(each("d", "s", "u"))
+  expect behind.stored(:local, "permit-office") == newer
+  expect text_of(behind, "#day, #score, #stamp b") == "10 of 48 | 0 | Stamp 6"
+  behind.press("s")
+  expect text_of(behind, "#score") == "260"
+}
+
 test "the game goes on while the browser's storage is full, and is saved once there's room" {
   tab = open_on_day(5)
   tab.set_storage_full(true)

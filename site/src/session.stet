@@ -32,13 +32,17 @@ pub fn todays_file() -> FileNumber {
 // Five digits are few enough to tell to a friend.
 pub fn random_file() -> FileNumber { 1 + Random.below(99_999) }
 
+// If this tab has fallen behind another, the request is refused, and the tab catches up.
 fn submit(request: Request) -> Bool {
   seen = copy @current
   @saved.change(it => it.handle(request, seen))
 }
 
-pub fn open(number: FileNumber) {
-  if submit(:open(number)) { tidy() }
+// Returns false if another tab's game would have been abandoned with no warning.
+pub fn open(number: FileNumber) -> ignorable Bool {
+  if not submit(:open(number)) { return false }
+  tidy()
+  true
 }
 
 fn play(move: Move) {

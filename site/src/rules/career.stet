@@ -58,7 +58,15 @@ pub fn Career.handle(edit self, request: Request, seen: Game) -> Bool {
   // Nobody plays in, or abandons, a game that they haven't seen.
   claim if (old self).game() != seen { not result }
   claim result or identical(self, old self)
+  claim if (old self).game() == seen {
+    match request {
+      :play(move) => result == seen.allows(move) and identical(self, (old self).played(move))
+      :take_back => identical(self, (old self).taken_back())
+      :open(file) => result and @file == file and @moves.is_empty() and @records == old @records
+    }
+  }
 
+  if @game() != seen { return false }
   match request {
     :play(move) => @play(move)
     :take_back => @take_back()
@@ -150,7 +158,13 @@ fn Career.take_back(edit self) -> Bool {
   true
 }
 
-// This is for claims, which can't call `take_back` themselves.
+// These two are for claims, which can't call `play` or `take_back` themselves.
+fn Career.played(self, move: Move) -> Career {
+  var later = self
+  _ = later.play(move)
+  later
+}
+
 fn Career.taken_back(self) -> Career {
   var earlier = self
   _ = earlier.take_back()

@@ -8,8 +8,7 @@ pub view Cabinet(on.close) {
   var typed: FileNumber? = none
 
   fn open(file: FileNumber) {
-    session.open(file)
-    on.close()
+    if session.open(file) { on.close() }
   }
 
   <dialog.Dialog aria-label="New game" on.close={on.close()}>

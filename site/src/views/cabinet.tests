@@ -21,6 +21,16 @@ test "a file can be opened by its number" {
   expect text_of(tab, ".paper b") == "Moat | Hole | 7 days"
 }
 
+test "a tab that has fallen behind warns before it abandons the newer game" {
+  set_time_limit(120s)
+  tab = open_on_day(0)
+  tab.store(:local, "permit-office", `{"file":3,"moves":["draw","draw"]}`, is_heard: false)
+  open_by(tab, "This file again")
+  expect tab.is_visible("Opening a file abandons your game, which is on day 2.")
+  tab.click("This file again")
+  expect text_of(tab, "#day") == "0 of 48"
+}
+
 test "a number that's no file leaves the game alone" {
   set_time_limit(120s)
   tab = open_on_day(6)
