@@ -8,6 +8,15 @@ test "the advice says what the next draw could do to the circle" {
     .ends_with("could shrink to 2.")
 }
 
+test "the advice doesn't warn of a collapse that every card left would prevent" {
+  expect about(drawn("dog>fence/2 fence>dog dog>fence", 2), []).starts_with("The circle is safe")
+}
+
+test "the advice doesn't promise points that no card left could bring" {
+  expect about(drawn("dog>fence fence>dog hole>moat", 2), [])
+    == "The circle is safe for another day, but the next card can't make it larger."
+}
+
 test "with no circle, the advice lists what's lacking" {
   expect about(drawn("dog>fence+moat noise>dog+party hole>moat", 2), [])
     == "No circle yet. The desk lacks Fence, Moat and Party."
