@@ -1,4 +1,5 @@
-import ../rules/samples { drawn }
+import ../rules/cards { FileNumber }
+import ../rules/samples { drawn, ids }
 
 test "the advice says what the next draw could do to the circle" {
   expect about(drawn("dog>fence/3 fence>dog hole>moat", 2), [])
@@ -15,6 +16,32 @@ test "the advice doesn't warn of a collapse that every card left would prevent" 
 test "the advice doesn't promise points that no card left could bring" {
   expect about(drawn("dog>fence fence>dog hole>moat", 2), [])
     == "The circle is safe for another day, but the next card can't make it larger."
+}
+
+// The size of the largest circle after each card that could come next.
+fn sizes_tomorrow(current: Game, file: FileNumber) -> List<Int> {
+  staying = current.desk.lasting()
+  cards.shuffled(file)[current.day..]
+    .map(card => Int(circles.largest(staying + [Paper { card, seat: 0 }]).size))
+}
+
+test "all through a game, the advice agrees with what the cards left would do" (file: FileNumber) {
+  set_time_limit(120s)
+  var current = Game(cards.shuffled(file))
+  while current.cards_left() > 0 {
+    if current.is_jammed() { expect current.play(:shred(ids(current.desk.papers)[0])) }
+    today = current.circle().size
+    if 0 < today < desk_size {
+      (said, sizes) = (about(current, []), sizes_tomorrow(current, file).sorted())
+      (worst, best) = (sizes[0], sizes[sizes.size - 1])
+      expect said.contains("is safe") == (worst >= today)
+      expect said.contains("collapse") == (worst == 0)
+      expect said.contains("shrink to {worst}") == (0 < worst < today)
+      expect said.contains("{payout(today + 1)} points") == (worst >= today and best > today)
+    }
+
+    expect current.play(:draw)
+  }
 }
 
 test "with no circle, the advice lists what's lacking" {
