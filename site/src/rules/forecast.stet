@@ -3,7 +3,8 @@ import ./circles
 import ./game { Game }
 
 // How many of the unseen cards would leave the largest circle larger, the same size or smaller.
-pub data Forecast { grows: Int, holds: Int, shrinks: Int }
+// `worst` is the least that it could shrink to, or its size today if it can't shrink.
+pub data Forecast { grows: Int, holds: Int, shrinks: Int, worst: Int }
 
 pub fn of(current: Game) -> Forecast? {
   claim (result is none) == not current.can_draw()
@@ -13,11 +14,12 @@ pub fn of(current: Game) -> Forecast? {
 
   if not current.can_draw() { return none }
   today = current.circle().size
-  var odds = Forecast { grows: 0, holds: 0, shrinks: 0 }
+  var odds = Forecast { grows: 0, holds: 0, shrinks: 0, worst: today }
   for card in current.unseen() {
     var desk = copy current.desk
     desk.receive(card)
     tomorrow = circles.largest(desk.papers).size
+    odds.worst = min(odds.worst, tomorrow)
     if tomorrow > today {
       odds.grows += 1
     } else if tomorrow == today {

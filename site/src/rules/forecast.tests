@@ -4,7 +4,7 @@ import ./samples { drawn }
 
 test "the forecast allows for a card that expires, and for one that takes its place" {
   game = drawn("dog>fence/2 fence>dog dog>fence noise>dog hole>moat", 2)
-  expect of(game) == Forecast { grows: 0, holds: 1, shrinks: 2 }
+  expect of(game) == Forecast { grows: 0, holds: 1, shrinks: 2, worst: 0 }
 }
 
 test "the forecast agrees with drawing each unseen card in the model" (file: FileNumber) {
@@ -26,5 +26,6 @@ test "the forecast agrees with drawing each unseen card in the model" (file: Fil
     grows: changes.count(change => change > 0),
     holds: changes.count(change => change == 0),
     shrinks: changes.count(change => change < 0),
+    worst: size + min(0, changes.sorted()[0]),
   }
 }

@@ -1,6 +1,7 @@
 // The sentence that tells the player where they stand.
 import ../rules/cards { Permit }
 import ../rules/circles { Paper, desk_size, payout }
+import ../rules/forecast { Forecast }
 import ../rules/game { Game }
 
 pub fn about(current: Game, picked: [Paper]) -> Text {
@@ -27,16 +28,20 @@ pub fn about(current: Game, picked: [Paper]) -> Text {
     return "No circle yet. The desk lacks {listed(circles.missing(current.desk.papers))}."
   }
 
-  about_waiting(size, circles.largest(current.desk.lasting()).size)
+  about_waiting(size, forecast.of(current) else panic("there's a card left, and room for it"))
 }
 
-fn about_waiting(today: Int, tomorrow: Int) -> Text {
-  if tomorrow == today {
-    return "The circle is safe for another day. One more card would make it {payout(today + 1)} points."
+fn about_waiting(today: Int, odds: Forecast) -> Text {
+  if odds.shrinks > 0 {
+    fate = if odds.worst == 0 { "collapse" } else { "shrink to {odds.worst}" }
+    return "Part of the circle expires on the next draw, and it could {fate}."
   }
 
-  fate = if tomorrow == 0 { "collapse" } else { "shrink to {tomorrow}" }
-  "Part of the circle expires on the next draw, and it could {fate}."
+  if odds.grows == 0 {
+    return "The circle is safe for another day, but the next card can't make it larger."
+  }
+
+  "The circle is safe for another day. One more card would make it {payout(today + 1)} points."
 }
 
 fn about_picked(picked: [Paper]) -> Text {
