@@ -97,6 +97,18 @@ test "a damaged or forged save still gives a fair game" {
   expect text_of(tab, "#day, #score") == "1 of 48 | 0"
 }
 
+test "a player whose save can't be read is told so" {
+  tab = open_on_day(1)
+  expect tab.count(css(".alert")) == 0
+  damaged = `{"file":3,"moves":["dra"],"records":[{"file":7,"score":900,"largest_circle":9}]}`
+  tab.store(:local, "permit-office", damaged)
+  if each(true, false) { tab.reload() }
+  expect text_of(tab, ".alert").starts_with("Your saved game and best scores couldn't be read.")
+  draw(tab)
+  expect tab.count(css(".alert")) == 0
+  expect tab.stored(:local, "permit-office.unread") == damaged
+}
+
 test "a save with two records for one file is set aside, and not erased" {
   record = `{"file":7,"score":900,"largest_circle":9}`
   forged = `{"file":3,"records":[` + "{record},{record}" + `]}`
