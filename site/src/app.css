@@ -17,6 +17,7 @@ header { grid-area: header; display: flex; align-items: center }
 h1 { margin: 0 auto 0 0; font: 700 1.35rem/1.1 var(--font-heading) }
 .desk-area { grid-area: desk }
 .counter { grid-area: counter; display: flex; flex-direction: column; gap: 12px }
+.alert { margin: 0 }
 
 @media (min-width: 1600px) and (min-height: 880px) {
   .office { --counter-width: 440px }
@@ -33,7 +34,7 @@ h1 { margin: 0 auto 0 0; font: 700 1.35rem/1.1 var(--font-heading) }
     padding: 6px max(8px, 50% - 400px) 24px;
   }
 
-  header { order: -2 }
+  header, .alert { order: -2 }
   h1 { font-size: clamp(1rem, 5vw, 1.35rem) }
   .counter { display: contents }
   .desk-area { align-self: center; width: min(100%, max(580px, (100dvh - 215px) * 1.285)) }

@@ -37,6 +37,11 @@ view Page() {
     <Header/>
     <div class="desk-area"><Desktop/></div>
     <div class="counter">
+      if session.is_save_unreadable {
+        <p class="alert warning" role="alert">
+          "Your saved game and best scores couldn't be read. Playing starts afresh, and this browser keeps a copy of the old save."
+        </p>
+      }
       <Totals/>
       <Controls/>
       <Tray/>

@@ -12,6 +12,7 @@ var picked_ids: List<Int> = []
 
 live saved = storage.slot("permit-office", Career(@first_file), on.outside_change: tidy())
 
+pub live is_save_unreadable = @saved.is_unreadable
 pub live file = @saved.value.file
 pub live records = @saved.value.records
 pub live current = @saved.value.game()
