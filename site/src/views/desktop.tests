@@ -1,4 +1,4 @@
-import test_tabs { css }
+import test_tabs { css, wait }
 import ../playing { draw, open_on_day, seats_with }
 
 with test_tabs
@@ -29,6 +29,23 @@ test "the largest circle is highlighted as it grows" {
   expect seats_with(tab, ".in-circle") == [3, 5]
   for _ in 0..4 { draw(tab) }
   expect seats_with(tab, ".in-circle") == [1, 3, 5, 6, 7, 9]
+}
+
+// A high-contrast theme keeps borders, and drops shadows and backgrounds. A test can't turn one on,
+// but it can measure a border.
+test "just the circle's cards have a frame that a high-contrast theme would keep" {
+  set_time_limit(120s)
+  tab = open_on_day(10)
+  for (width, height) in [(1280, 800), (375, 667)] {
+    tab.resize(width, height)
+    wait(2s)
+    framed = seats_with(tab, ".paper").filter(seat => {
+      card = "[data-seat='{seat}'] .paper"
+      tab.bounding_box(css(card)).width > tab.bounding_box(css("{card} .face")).width + 3.0
+    })
+
+    expect framed == [1, 3, 5, 6, 7, 9]
+  }
 }
 
 test "red tape joins the circle's cards, and thread joins the others" {
