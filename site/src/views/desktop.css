@@ -69,7 +69,10 @@
 }
 
 .paper.in-circle {
-  box-shadow: 0 0 0 0.28em var(--brass), 0 0 1.5em 0.35em #ffd76a88;
+  inset: -0.28em;
+  border: 0.28em solid var(--brass);
+  border-radius: 0.58em;
+  box-shadow: 0 0 1.5em 0.1em #ffd76a88;
   rotate: 0deg;
   --card-paper: var(--paper);
 }

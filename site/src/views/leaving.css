@@ -36,8 +36,9 @@
   height: 14em;
   border: 0.5em double;
   border-radius: 50%;
+  outline: 0.4em solid var(--paper);
   background: var(--paper);
-  box-shadow: 0 0 0 0.4em var(--paper), 0 0 4em 1.5em #ffd76a88;
+  box-shadow: 0 0 4em 1.5em #ffd76a88;
   color: var(--red);
   rotate: -8deg;
   animation: slam 0.16s 0.25s ease-in backwards, fade 0.3s 1.5s forwards;

@@ -15,7 +15,7 @@ li {
 li :global(svg) { width: 18px; height: 18px }
 li small { grid-column: span 2; color: inherit; font-size: 0.68rem; line-height: 1.2 }
 .gone > *, .gone :global(svg) { opacity: 0.45 }
-.wanted, .key::before { background: #fdf0b4; box-shadow: inset 0 0 0 1.5px #d3a637 }
+.wanted, .key::before { background: #fdf0b4; outline: 1.5px solid #d3a637; outline-offset: -1.5px }
 .key::before { content: ""; display: inline-block; width: 0.8em; height: 0.8em; margin-inline-end: 0.4em }
 
 .forecast { display: grid; align-content: center; gap: 4px; min-height: 32px; margin-top: 8px }

@@ -6,7 +6,8 @@
   width: 10.1em;
   height: 8em;
   border-radius: 0.3em;
-  box-shadow: 0 0 0 0.28em var(--brass), 0 0.3em 0.8em #0006;
+  outline: 0.28em solid var(--brass);
+  box-shadow: 0 0.3em 0.8em #0006;
 }
 
 .handbook { width: 38rem }
