@@ -24,7 +24,11 @@ pub type Career {
 
 pub Career is Json
 
-pub fn Career.new(file: FileNumber) -> Career { Career { file } }
+pub fn Career.new(file: FileNumber) -> Career {
+  claim result.file == file and result.moves.is_empty() and result.records.is_empty()
+
+  Career { file }
+}
 
 // Everyone who plays on the same date gets the same file, such as 20270108.
 pub fn file_of_the_day(date: time.Date) -> FileNumber {

@@ -49,6 +49,10 @@ pub fn can_stamp(group: [Paper]) -> Bool {
 // The permits that the group demands and doesn't grant.
 pub fn missing(group: [Paper]) -> List<Permit> {
   claim result.is_empty() == justifies_itself(group)
+  claim every permit: Permit {
+    is_demanded = any paper in group { paper.card.demands.has(permit) }
+    result.has(permit) == (is_demanded and every paper in group { paper.card.grant != permit })
+  }
 
   Permit.all.filter(
     permit => group.any(paper => paper.card.demands.has(permit)) and not grants(group, permit)

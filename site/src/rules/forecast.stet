@@ -12,6 +12,9 @@ pub fn of(current: Game) -> Forecast? {
     odds.grows + odds.holds + odds.shrinks == current.cards_left()
   }
 
+  // A warning that the circle could shrink always names a smaller size.
+  claim if result is some(odds) { (odds.shrinks > 0) == (odds.worst < current.circle().size) }
+
   if not current.can_draw() { return none }
   today = current.circle().size
   var odds = Forecast { grows: 0, holds: 0, shrinks: 0, worst: today }

@@ -56,7 +56,12 @@ pub fn Game.cards_left(self) -> Int {
 pub fn Game.last_drawn(self) -> Card? { @deal[..@day].last() }
 
 // The cards that haven't been drawn. They're sorted, so that no caller can peek at the next one.
-pub fn Game.unseen(self) -> List<Card> { @deal[@day..].sorted_by(card => card.id) }
+pub fn Game.unseen(self) -> List<Card> {
+  claim is_permutation(result, @deal[@day..])
+  claim every index in 1..result.size { result[index - 1].id <= result[index].id }
+
+  @deal[@day..].sorted_by(card => card.id)
+}
 
 pub fn Game.circle(self) -> List<Paper> {
   claim justifies_itself(result)
