@@ -8,6 +8,19 @@ pages are experimental, and this one has been tried only in Chromium.
     stet prove --thorough             # proves the claims
     stet test --thorough --scripts    # runs the tests, some of which need Chromium
 
+## Questions for the owner
+
+The brief doesn't settle these, and each can cost a player something.
+
+1. **Should a double click on Draw draw one card?** It draws two, so that quick clicks all count.
+   The second can expire a circle, and a draw can't be taken back.
+2. **Should Take back undo the last stamp of a game?** It doesn't, so stamping only part of the last
+   circle can end the game and forfeit the rest.
+3. **Should the best scores outlast a damaged game?** They share one save, so damage to any of it
+   sets all of it aside. Only the latest such save is kept, and the page can't restore it.
+4. **Should a save outlast a crash?** A browser that's killed can lose its last minute of moves,
+   and a record with them. Stet's `area: :unsent` would keep them, but old saves would have to move.
+
 ## How to play
 
 **Draw** (D) until some cards meet all of each other's needs. They light up, and are tied together
@@ -66,6 +79,8 @@ The desk:
   does. Its ids name just its own cards.
 - The desk never holds more than nine cards, one that has expired, or two with the same id or seat.
   A card stays in its seat, and its age is the number of draws since it was dealt.
+- The permits that a group is said to lack are just those that it demands and doesn't grant.
+- The in-tray's list has just the cards that haven't been drawn, sorted so as to hide their order.
 - The numbers of cards waiting, stamped, expired and shredded add up to the number drawn.
 
 Saved games:
@@ -76,6 +91,8 @@ Saved games:
   a finish, and never touches the records.
 - A file's first finish, or a better one, becomes its only record. Nothing else that a move does
   changes the records, and nor does opening a file.
+- A move, Take back or opening a file is refused if it was asked for in a position that's no longer
+  the saved one. That the page passes the position that it shows is only tested.
 
 ### Only tested
 
@@ -88,10 +105,14 @@ the desk. Keep it separate from the real rules.
 - The highlight, the cards, their days left, the amount of tape, the buttons and the score are
   compared with the model after every move of two whole games, which stamp circles of every size.
   Picking cards is compared on day 9 of generated files. These tests read the highlight's class and
-  label, and not its color.
+  label. Another measures its frame, and none reads its color.
 - The rules are compared with the model through generated games, and the odds of the next draw on
   day 8 of generated files. All that's proved of the odds is that they're given when a draw is
-  allowed, and add up to the cards left.
+  allowed, add up to the cards left, and have a smaller worst case just when they count a shrink.
+- The advice on waiting is compared with every card that could come next, through generated games.
+- That different files have different orders is tried on generated pairs.
+- No test can turn on a high-contrast theme, which drops shadows. So test/rings.sh refuses a ring
+  that's drawn with one.
 - Examples cover the deck's contents, the points in the table above, which free seat a card gets,
   and which file each button opens.
 - They also cover the other clerks, the ranks, the advice, the certificate, the browser's storage,
@@ -102,9 +123,11 @@ as still pictures.
 
 ### Checked as the page runs
 
-A save is checked as it's read. If it's damaged, or has two records for one file, the page starts
-afresh, and the old text is kept in storage under `permit-office.unread`. A saved move that the
-rules refuse is skipped.
+A save is checked as it's read. If it's damaged, or has two records for one file, the page says so
+and starts afresh, and the old text is kept in storage under `permit-office.unread`. A saved move
+that the rules refuse is skipped.
+
+Tabs share one game. If a tab has missed another's save, its next move only brings it up to date.
 
 ## The code
 
@@ -117,7 +140,7 @@ rules refuse is skipped.
 | app.stet, views/ | The page, with each view's styles beside it                   |
 
 A save is a file number and a list of moves, so a change to the deck or the shuffle changes what
-saved games and records mean. A test pins the start of one shuffle.
+saved games and records mean. A test pins one file's whole order.
 
 The page uses Stet's look, icons, dialog, toasts, tooltips, shortcuts and data table. It leaves out
 extra/undo, because Take back only has to drop the last saved move, and so works after a reload.
