@@ -158,7 +158,12 @@ fn Career.take_back(edit self) -> Bool {
   claim if (old self).game().is_over() { identical(self, old self) }
 
   if not @can_take_back() { return false }
+  spec undone = @moves[@moves.size - 1]
   _ = @moves.pop()
+
+  // That move led from here to the old position, and took no time.
+  prove (old self).game() == @game().after(undone)
+  prove @game().after(undone).day == @game().day
   true
 }
 
