@@ -8,18 +8,33 @@ pages are experimental, and this one has been tried only in Chromium.
     stet prove --thorough             # proves the claims
     stet test --thorough --scripts    # runs the tests, some of which need Chromium
 
-## Questions for the owner
+## Guarding against slips
 
-The brief doesn't settle these, and each can cost a player something.
+These must always hold:
 
-1. **Should a double click on Draw draw one card?** It draws two, so that quick clicks all count.
-   The second can expire a circle, and a draw can't be taken back.
-2. **Should Take back undo the last stamp of a game?** It doesn't, so stamping only part of the last
-   circle can end the game and forfeit the rest.
-3. **Should the best scores outlast a damaged game?** They share one save, so damage to any of it
-   sets all of it aside. Only the latest such save is kept, and the page can't restore it.
-4. **Should a save outlast a crash?** A browser that's killed can lose its last minute of moves,
-   and a record with them. Stet's `area: :unsent` would keep them, but old saves would have to move.
+- A repeated click on Draw never expires a card of the lit circle.
+- Damage to the game alone never costs a best score.
+- The cards of the largest group, and no others, are visibly lit.
+
+In detail:
+
+- The second and later clicks of a quick run on Draw do nothing while a card of the lit circle is on
+  its last day. At any other time every click draws. A fresh click, or a key, draws even then.
+- If the saved game can't be read but the best scores can, the page keeps the scores, starts today's
+  file, and says that only the game was lost. If the scores can't be read, or have two records for
+  one file, it says so and starts afresh. Either way, the old text is set aside.
+- A finish is final. So if the picked cards are only part of the lit circle, and stamping them would
+  end the game, the advice says so, and what the whole circle pays. The stamp is still allowed.
+- If the picked cards can't be stamped, the Stamp button says "Check your picks". The filing cabinet
+  shows that file numbers run from 1 to 99999999.
+- A phone that's held sideways, at 844 by 390 or 667 by 375, shows the whole desk, the day, the
+  points, the advice, Draw and Stamp together. The rest may need a scroll, and so may the welcome
+  and the certificate.
+
+## Limits
+
+- A browser that's killed may lose its latest moves, and a record with them.
+- A screen of 320 by 568 needs a scroll.
 
 ## How to play
 
