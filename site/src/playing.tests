@@ -25,6 +25,11 @@ pub fn open_on_day(day: Int, file: Int = 3, browser: Str = "tab") -> BrowserTab 
 
 pub fn draw(tab: BrowserTab) { tab.click(css("#draw")) }
 
+// The click that comes at this place in a quick run, as the browser counts them.
+pub fn draw_in_run(tab: BrowserTab, count: Int) {
+  tab.fire_event(css("#draw"), "click", detail: "{count}")
+}
+
 pub fn stamp(tab: BrowserTab) { tab.click(css("#stamp")) }
 
 pub fn pick(tab: BrowserTab, seat: Int) { tab.click(css("[data-seat='{seat}'] .paper")) }

@@ -1,5 +1,5 @@
-import test_tabs { css }
-import ../playing { draw, open_on_day, pick, seats_with, shred, stamp, text_of }
+import test_tabs { css, wait }
+import ../playing { draw, draw_in_run, open_on_day, pick, seats_with, shred, stamp, text_of }
 
 with test_tabs
 
@@ -54,4 +54,45 @@ test "a full desk takes no more cards until one is shredded" {
   expect seats_with(tab, ".paper") == [1, 3, 4, 5, 6, 7, 8, 9]
   draw(tab)
   expect text_of(tab, "#day, #score") == "11 of 48 | 0"
+}
+
+test "a double click on Draw keeps the circle that it closes, and a fresh click or a key doesn't" {
+  set_time_limit(120s)
+  tab = open_on_day(12, file: 9)
+  tab.double_click(css("#draw"))
+  expect text_of(tab, "#day, #stamp b, #stamp small") == "13 of 48 | Stamp 9 | 750 points"
+  key = each("", "d", "enter", "space")
+  if key == "" { draw(tab) } else { tab.press(key) }
+  expect text_of(tab, "#day, #stamp small") == "14 of 48 | No circle"
+}
+
+test "a double click on Draw draws twice if the circle is safe" {
+  tab = open_on_day(5)
+  tab.double_click(css("#draw"))
+  expect text_of(tab, "#day, #stamp b, #stamp small") == "7 of 48 | Stamp 3 | 50 points"
+}
+
+test "a third click on Draw does nothing once the second has closed a circle on its last day" {
+  set_time_limit(120s)
+  tab = open_on_day(6, file: 8)
+  tab.double_click(css("#draw"))
+  expect text_of(tab, "#day") == "8 of 48" and seats_with(tab, ".in-circle") == [3, 5]
+  expect text_of(tab, "[data-seat='5'] :is(.grant, .term) b") == "Dog | Last day"
+  draw_in_run(tab, 3)
+  expect text_of(tab, "#day") == "8 of 48"
+}
+
+// Each of a test's taps is counted as a first one, as Chromium counts the fourth of a run.
+test "quick taps on Draw stop at a circle's last day, and go on after a pause" {
+  set_time_limit(120s)
+  tab = open_on_day(10, file: 9)
+  for _ in 0..8 {
+    tab.tap(css("#draw"))
+    wait(300ms)
+  }
+
+  expect text_of(tab, "#day, #stamp b") == "13 of 48 | Stamp 9"
+  wait(300ms)
+  tab.tap(css("#draw"))
+  expect text_of(tab, "#day") == "14 of 48"
 }
