@@ -20,8 +20,8 @@ fn Sitting.seat_of(self, card: Card) -> Int {
 
 fn Sitting.seats_of(self, group: [Card]) -> List<Int> { group.map(card => @seat_of(card)).sorted() }
 
-fn Sitting.draw(edit self) {
-  playing.draw(@tab)
+fn Sitting.draw(edit self, click_count: Int = 1) {
+  if click_count == 1 { playing.draw(@tab) } else { playing.draw_in_run(@tab, click_count) }
   expect @model.draw()
   newest = @model.deal[@model.day - 1]
   taken = @seats_of(@model.waiting.filter(card => card != newest))
@@ -126,4 +126,25 @@ test "in any file, picked cards can be stamped just when the model says so" (
   if not sitting.model.stamp(group.map(card => card.id)) { sitting.tab.click("Put back") }
   sitting.check_desk()
   sitting.check_controls()
+}
+
+test "in any file, a run of clicks on Draw stops just where it would expire a lit card" (
+  number: FileNumber,
+) {
+  set_time_limit(240s)
+  var sitting = Sitting(number), click_count = 0
+  for _ in 0..16 {
+    if sitting.model.can_shred() { sitting.move_patiently() }
+    var tomorrow = copy sitting.model
+    expect tomorrow.draw()
+    click_count += 1
+    if sitting.model.largest().any(card => not tomorrow.waiting.has(card)) {
+      playing.draw_in_run(sitting.tab, click_count)
+      expect text_of(sitting.tab, "#day") == "{sitting.model.day} of 48"
+      click_count = 1
+    }
+
+    sitting.draw(click_count: click_count)
+    expect text_of(sitting.tab, "#day") == "{tomorrow.day} of 48"
+  }
 }
