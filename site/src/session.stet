@@ -62,6 +62,11 @@ fn tidy() {
 
 pub fn draw() { play(:draw) }
 
+// For the later clicks of a quick run, which come before the player has had time to look.
+pub fn draw_again() {
+  if not @current.is_circle_expiring() { draw() }
+}
+
 pub fn stamp() { play(:stamp(@proposed.map(paper => paper.card.id))) }
 
 pub fn shred(id: Int) { play(:shred(id)) }

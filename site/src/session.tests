@@ -128,11 +128,9 @@ test "in any file, picked cards can be stamped just when the model says so" (
   sitting.check_controls()
 }
 
-test "in any file, a run of clicks on Draw stops just where it would expire a lit card" (
-  number: FileNumber,
-) {
+test "a run of clicks on Draw stops just where it would expire a lit card" {
   set_time_limit(240s)
-  var sitting = Sitting(number), click_count = 0
+  var sitting = Sitting(each(1..=9)), click_count = 0
   for _ in 0..16 {
     if sitting.model.can_shred() { sitting.move_patiently() }
     var tomorrow = copy sitting.model

@@ -86,6 +86,17 @@ pub fn Game.circle(self) -> List<Paper> {
   circle
 }
 
+pub fn Game.is_circle_expiring(self) -> Bool {
+  claim result == any paper in @circle() { paper.is_on_last_day() }
+
+  // If it says no, a draw takes none of the circle's cards off the desk.
+  claim result or every paper in @circle() {
+    any later in @after(:draw).desk.papers { later.card == paper.card }
+  }
+
+  @circle().any(paper => paper.days_left() == 1)
+}
+
 pub fn Game.can_draw(self) -> Bool {
   claim result == @allows(:draw)
 

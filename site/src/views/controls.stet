@@ -32,10 +32,23 @@ pub view Controls() {
   </div>
 }
 
+// A tap that comes this soon after another belongs to the same run.
+const quick_tap_ms = 500.0
+
 view DrawButton() {
+  var last_tap_ms: F64? = none
+
+  // Chromium counts a run of taps 1, 2, 3, 1, so those have to be timed as well.
+  fn draw(event: PointerEvent) {
+    is_quick_tap =
+      event.touch and @last_tap_ms is some(last) and event.time_stamp - last < quick_tap_ms
+    @last_tap_ms = if event.touch { event.time_stamp } else { none }
+    if event.click_count > 1 or is_quick_tap { session.draw_again() } else { session.draw() }
+  }
+
   current = session.current
 
-  <button id="draw" class="move" disabled={not current.can_draw()} on.click={session.draw()}>
+  <button id="draw" class="move" disabled={not current.can_draw()} on.click={draw(event)}>
     <Icon name={icons.inbox}/>
     <b>"Draw"</b>
     <small>
