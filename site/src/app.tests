@@ -109,6 +109,33 @@ test "a player whose save can't be read is told so" {
   expect tab.stored(:local, "permit-office.unread") == damaged
 }
 
+test "a damaged game is replaced by today's file, and the best scores are kept" {
+  set_time_limit(120s)
+  game = each(`{"file":3,"moves":["draw","bogus"],`, `{"file":0,"moves":["draw"],`)
+  damaged = game + `"records":[{"file":7,"score":1200,"largest_circle":8}]}`
+  tab = open_on_day(1)
+  tab.store(:local, "permit-office", damaged)
+  if each(true, false) { tab.reload() }
+  expect text_of(tab, "#day") == "0 of 48" and tab.is_visible("File 20270301, to date")
+  expect text_of(tab, ".alert")
+    .starts_with("Your saved game couldn't be read, but your best scores were kept.")
+  expect best_scores(tab) == "7 | 8 | 1,200"
+
+  draw(tab)
+  expect tab.count(css(".alert")) == 0
+  tab.reload()
+  expect text_of(tab, "#day") == "1 of 48" and tab.is_visible("File 20270301, to date")
+  expect best_scores(tab) == "7 | 8 | 1,200"
+  expect tab.stored(:local, "permit-office.unread") == damaged
+}
+
+fn best_scores(tab: BrowserTab) -> Text {
+  tab.click("New game")
+  listed = text_of(tab, "tbody td")
+  tab.click("Back to the desk")
+  listed
+}
+
 test "a save with two records for one file is set aside, and not erased" {
   record = `{"file":7,"score":900,"largest_circle":9}`
   forged = `{"file":3,"records":[` + "{record},{record}" + `]}`
