@@ -1,5 +1,7 @@
+import json
 import test_tabs { BrowserTab, css, open_tab, role, wait }
 import ./playing { draw, open_on_day, pick, seats_with, shred, stamp, text_of }
+import ./rules/career { Career, Record }
 
 with test_tabs
 
@@ -134,6 +136,38 @@ fn best_scores(tab: BrowserTab) -> Text {
   listed = text_of(tab, "tbody td")
   tab.click("Back to the desk")
   listed
+}
+
+// How a tab comes across a save that it didn't write.
+type Discovery = on_reload | from_another_tab | at_its_next_move
+
+test "whatever happens to the game's part of a save, the next save has every best score" (
+  points: List<u16>,
+  start: u8,
+  size: u8,
+  junk: Text,
+  discovery: Discovery,
+) {
+  set_time_limit(120s)
+  records = List.filled_by(points.size, index => {
+    Record { file: index + 1, score: points[index], largest_circle: 2 + index % 8 }
+  })
+
+  game = `{"file":3,"moves":["draw",{"stamp":[1,6]},{"shred":43},"draw"],`
+  from = Int(start) % (game.size + 1)
+  to = min(from + size, game.size)
+  damaged = "{game[..from]}{junk}{game[to..]}" + `"records":` + json.encode(records) + `}`
+
+  // This tab is on day 0 of today's file, just where a damaged save would put it.
+  tab = open_on_day(0, file: 20270301)
+  tab.store(:local, "permit-office", damaged, is_heard: discovery == :from_another_tab)
+  if discovery == :on_reload { tab.reload() }
+  for _ in 0..2 { draw(tab) }
+  saved = json.decode<Career>(tab.stored(:local, "permit-office") else "")
+  expect saved.records == records and saved.game().day > 0
+  if json.try_decode<Career>(damaged) is none {
+    expect tab.stored(:local, "permit-office.unread") == damaged
+  }
 }
 
 test "a save with two records for one file is set aside, and not erased" {
