@@ -39,7 +39,12 @@ view Page() {
     <div class="counter">
       if session.is_save_unreadable {
         <p class="alert warning" role="alert">
-          "Your saved game and best scores couldn't be read. Playing starts afresh, and this browser keeps a copy of the old save."
+          if session.are_scores_salvaged {
+            "Your saved game couldn't be read, but your best scores were kept."
+          } else {
+            "Your saved game and best scores couldn't be read."
+          }
+          " Playing starts afresh, and this browser keeps a copy of the old save."
         </p>
       }
       <Totals/>

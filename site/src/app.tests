@@ -99,10 +99,10 @@ test "a damaged or forged save still gives a fair game" {
   expect text_of(tab, "#day, #score") == "1 of 48 | 0"
 }
 
-test "a player whose save can't be read is told so" {
+test "a player whose best scores can't be read is told so" {
   tab = open_on_day(1)
   expect tab.count(css(".alert")) == 0
-  damaged = `{"file":3,"moves":["dra"],"records":[{"file":7,"score":900,"largest_circle":9}]}`
+  damaged = `{"file":3,"moves":["draw"],"records":[{"file":7,"scor":900,"largest_circle":9}]}`
   tab.store(:local, "permit-office", damaged)
   if each(true, false) { tab.reload() }
   expect text_of(tab, ".alert").starts_with("Your saved game and best scores couldn't be read.")
@@ -131,6 +131,21 @@ test "a damaged game is replaced by today's file, and the best scores are kept" 
   expect tab.stored(:local, "permit-office.unread") == damaged
 }
 
+test "scores that were salvaged while the browser's storage was full are saved once there's room" {
+  set_time_limit(120s)
+  damaged = `{"file":0,"records":[{"file":7,"score":1200,"largest_circle":8}]}`
+  tab = open_on_day(0)
+  tab.store(:local, "permit-office", damaged)
+  tab.set_storage_full(true)
+  for _ in 0..2 { draw(tab) }
+  expect tab.has_text(css(".alert"), "your best scores were kept")
+  tab.set_storage_full(false)
+  draw(tab)
+  tab.reload()
+  expect text_of(tab, "#day") == "3 of 48" and best_scores(tab) == "7 | 8 | 1,200"
+  expect tab.stored(:local, "permit-office.unread") == damaged
+}
+
 fn best_scores(tab: BrowserTab) -> Text {
   tab.click("New game")
   listed = text_of(tab, "tbody td")
@@ -140,6 +155,18 @@ fn best_scores(tab: BrowserTab) -> Text {
 
 // How a tab comes across a save that it didn't write.
 type Discovery = on_reload | from_another_tab | at_its_next_move
+
+test "a tab that hasn't heard of damage keeps the scores, and doesn't play on in the lost game" {
+  set_time_limit(120s)
+  tab = open_on_day(2)
+  damaged = `{"file":3,"moves":[dra,"records":[{"file":7,"score":1200,"largest_circle":8}]}`
+  tab.store(:local, "permit-office", damaged, is_heard: false)
+  draw(tab)
+  expect text_of(tab, "#day") == "0 of 48" and tab.has_text(css(".alert"), "scores were kept")
+  draw(tab)
+  tab.reload()
+  expect text_of(tab, "#day") == "1 of 48" and best_scores(tab) == "7 | 8 | 1,200"
+}
 
 test "whatever happens to the game's part of a save, the next save has every best score" (
   points: List<u16>,
@@ -176,6 +203,7 @@ test "a save with two records for one file is set aside, and not erased" {
   tab = open_on_day(0)
   tab.store(:local, "permit-office", forged)
   tab.reload()
+  expect text_of(tab, ".alert").starts_with("Your saved game and best scores couldn't be read.")
   draw(tab)
   expect text_of(tab, "#day, #score") == "1 of 48 | 0"
   expect tab.stored(:local, "permit-office.unread") == forged

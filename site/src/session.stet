@@ -7,16 +7,31 @@ import ./rules/career { Career, Request }
 import ./rules/clerks
 import ./rules/game { Move }
 
+const save_key = "permit-office"
+
 var first_file = todays_file()
 var picked_ids: List<Int> = []
 
-live saved = storage.slot("permit-office", Career(@first_file), on.outside_change: tidy())
+live saved = storage.slot(save_key, Career(@first_file), on.outside_change: tidy())
+live saved_text = storage.slot(save_key, "", from_text: verbatim)
+
+live salvaged = if @saved.is_unreadable {
+  career.salvage(@saved_text.value, @first_file)
+} else {
+  none
+}
+
+// What was salvaged stands in for the save until a move replaces that. If storage is full, the
+// damaged text stays, and the slot has the game.
+live stand_in = if @saved.has_failed { none } else { @salvaged }
+live shown = @stand_in else @saved.value
 
 pub live is_save_unreadable = @saved.is_unreadable
-pub live file = @saved.value.file
-pub live records = @saved.value.records
-pub live current = @saved.value.game()
-pub live can_take_back = @saved.value.can_take_back()
+pub live are_scores_salvaged = @salvaged is not none
+pub live file = @shown.file
+pub live records = @shown.records
+pub live current = @shown.game()
+pub live can_take_back = @shown.can_take_back()
 pub live circle = @current.circle()
 pub live picked = @current.desk.group(@picked_ids)
 
@@ -25,6 +40,8 @@ pub live proposed = if @picked.is_empty() { @circle } else { @picked }
 
 live rivals = clerks.rivals(@file)
 pub live standings = clerks.standings(@current, @rivals)
+
+fn verbatim(text: Str) -> Text? { text }
 
 pub fn todays_file() -> FileNumber {
   career.file_of_the_day(locale.local_date(Clock.now()) else panic("the clock is out of range"))
@@ -36,7 +53,14 @@ pub fn random_file() -> FileNumber { 1 + Random.below(99_999) }
 // If this tab has fallen behind another, the request is refused, and the tab catches up.
 fn submit(request: Request) -> Bool {
   seen = copy @current
-  @saved.change(it => it.handle(request, seen))
+
+  // Damage that this tab hasn't heard of would otherwise be overwritten, scores and all.
+  @saved.read_again()
+  @saved_text.read_again()
+  var fresh = copy @stand_in else return @saved.change(it => it.handle(request, seen))
+  if not fresh.handle(request, seen) { return false }
+  @saved.set(fresh)  // The slot sets the old text aside.
+  true
 }
 
 // Returns false if another tab's game would have been abandoned with no warning.

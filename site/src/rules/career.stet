@@ -30,6 +30,36 @@ pub fn Career.new(file: FileNumber) -> Career {
   Career { file }
 }
 
+// A new game of this file, with the best scores from a save whose own game can't be read.
+pub fn salvage(save: Str, file: FileNumber) -> Career? {
+  claim (result is none)
+    == not (records_in(save) is some(found) and found.all_distinct(record => record.file))
+  claim if result is some(fresh) {
+    fresh.file == file and fresh.moves.is_empty() and records_in(save) == fresh.records
+  }
+
+  records = try records_in(save)
+  for index, record in records {
+    if records[..index].any(earlier => earlier.file == record.file) { return none }
+  }
+
+  Career { file, records }
+}
+
+data Scores { records: List<Record> = [] }
+Scores is Json
+
+// The page writes the records last, so they can be read even if what's before them isn't JSON.
+fn records_in(save: Str) -> List<Record>? {
+  name = `"records"`
+  if save.cut_last_text(name).1 is some(rest)
+      and json.try_decode<Scores>("\{{name}{rest}") is some(scores) {
+    return scores.records
+  }
+
+  json.try_decode<Scores>(save)?.records
+}
+
 // Everyone who plays on the same date gets the same file, such as 20270108.
 pub fn file_of_the_day(date: time.Date) -> FileNumber {
   // The date can be read back, so no two dates share a file.

@@ -14,6 +14,22 @@ test "only a file's best finish is kept" {
   expect career.records.map(it => (Int(it.file), it.score)) == [(1, 500), (2, 300)]
 }
 
+test "scores are salvaged wherever they stand in a save, but only if they're whole" {
+  (first, second) =
+    (`{"file":7,"score":900,"largest_circle":9}`, `{"file":8,"score":20,"largest_circle":2}`)
+  both = `"records" : [` + "{first}, {second}]"
+  for save in ["\{{both},\"file\":0}", `{"moves":["records",dra,` + "{both}}"] {
+    expect salvage(save, 5)?.records.map(it => it.score) == [900, 20]
+  }
+
+  expect salvage(`{"file":0}`, 5) == Career { file: 5 }
+  for records in ["[{first},{first}]}", "[{first},{second},{first}]}", "[{first},", "[7]}", "7}"] {
+    expect salvage(`{"file":0,"records":` + records, 5) is none
+  }
+
+  for save in ["", "nonsense", "[]", "null", `{"file":3,"mov`] { expect salvage(save, 5) is none }
+}
+
 test "a move that's refused isn't saved" {
   var career = Career { file: 3 }
   expect career.play(:draw) and not career.play(:stamp([42]))
