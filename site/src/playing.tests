@@ -44,3 +44,20 @@ pub fn seats_with(tab: BrowserTab, selector: Str) -> List<Int> {
     .filled_by(9, index => index + 1)
     .filter(seat => tab.count(css("[data-seat='{seat}'] {selector}")) > 0)
 }
+
+// Ms. Prudence's game of file 15, up to her last stamp. Seats 1, 2, 4, 5, 7, 8 and 9 are lit.
+const last_circle =
+  `{"file":15,"moves":["draw","draw","draw","draw","draw","draw","draw","draw","draw",`
+    + `{"shred":43},"draw",{"shred":22},"draw",{"shred":16},"draw",`
+    + `{"stamp":[1,6,9,10,15,28,33,42]},"draw","draw","draw","draw","draw","draw","draw","draw",`
+    + `"draw",{"shred":40},"draw",{"shred":11},"draw",{"stamp":[14,18,26,27,35,37]},"draw",`
+    + `"draw","draw","draw","draw","draw",{"shred":23},"draw",{"shred":46},"draw",`
+    + `{"stamp":[0,2,3,7,44]},"draw","draw","draw","draw","draw","draw","draw",{"shred":4},`
+    + `"draw",{"stamp":[24,31,38,41,45,47]},"draw","draw","draw","draw","draw","draw","draw",`
+    + `{"shred":36},"draw",{"shred":17},"draw"]}`
+
+pub fn open_on_last_circle() -> BrowserTab {
+  tab = open_on_day(0)
+  tab.store(:local, "permit-office", last_circle)
+  tab
+}

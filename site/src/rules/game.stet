@@ -155,7 +155,7 @@ pub fn Game.play(edit self, move: Move) -> Bool {
   }
 }
 
-// The position that a move leads to. It's for claims, which can't call `play` themselves.
+// The position that a move leads to, for claims and for looking ahead.
 pub fn Game.after(self, move: Move) -> Game {
   var next = self
   _ = next.play(move)

@@ -1,5 +1,7 @@
 import test_tabs { css, wait }
-import ../playing { draw, draw_in_run, open_on_day, pick, seats_with, shred, stamp, text_of }
+import ../playing {
+  draw, draw_in_run, open_on_day, open_on_last_circle, pick, seats_with, shred, stamp, text_of,
+}
 
 with test_tabs
 
@@ -95,4 +97,25 @@ test "quick taps on Draw stop at a circle's last day, and go on after a pause" {
   wait(300ms)
   tab.tap(css("#draw"))
   expect text_of(tab, "#day") == "14 of 48"
+}
+
+test "the advice warns that stamping part of the last circle ends the game, which it then does" {
+  set_time_limit(120s)
+  tab = open_on_last_circle()
+  expect text_of(tab, "#day, #score") == "48 of 48 | 1,230"
+  expect seats_with(tab, ".in-circle") == [1, 2, 4, 5, 7, 8, 9]
+  for seat in [2, 4, 5, 7, 8, 9] { pick(tab, seat) }
+  expect text_of(tab, "#advice")
+    == "Stamping only these ends the game. The whole circle pays 380 points. Put back"
+  stamp(tab)
+  expect text_of(tab, "#score, #advice") == "1,490 | The office is closed."
+  expect tab.is_disabled("Take back")
+}
+
+test "there's no warning if a circle would remain, or if the whole of it is picked" {
+  tab = open_on_last_circle()
+  for seat in [2, 4] { pick(tab, seat) }
+  expect text_of(tab, "#advice") == "The 2 cards you picked justify one another. Put back"
+  for seat in [1, 5, 7, 8, 9] { pick(tab, seat) }
+  expect text_of(tab, "#advice") == "The 7 cards you picked justify one another. Put back"
 }

@@ -5,7 +5,7 @@ import ../rules/forecast { Forecast }
 import ../rules/game { Game }
 
 pub fn about(current: Game, picked: [Paper]) -> Text {
-  if not picked.is_empty() { return about_picked(picked) }
+  if not picked.is_empty() { return about_picked(current, picked) }
   if current.is_over() { return "The office is closed." }
   if current.day == 0 { return "Draw a card to open the office." }
   if current.cards_left() == 0 {
@@ -44,12 +44,17 @@ fn about_waiting(today: Int, odds: Forecast) -> Text {
   "The circle is safe for another day. One more card would make it {payout(today + 1)} points."
 }
 
-fn about_picked(picked: [Paper]) -> Text {
-  if circles.can_stamp(picked) {
-    return "The {picked.size} cards you picked justify one another."
+fn about_picked(current: Game, picked: [Paper]) -> Text {
+  if not circles.can_stamp(picked) {
+    return "What you picked can't be stamped without {listed(circles.missing(picked))}."
   }
 
-  "What you picked can't be stamped without {listed(circles.missing(picked))}."
+  whole = current.circle().size
+  if picked.size < whole and current.after(:stamp(picked.map(paper => paper.card.id))).is_over() {
+    return "Stamping only these ends the game. The whole circle pays {payout(whole)} points."
+  }
+
+  "The {picked.size} cards you picked justify one another."
 }
 
 // Gives "Dog", "Dog and Moat" or "Dog, Moat and Ghost".

@@ -1,4 +1,5 @@
 import ../rules/cards { FileNumber }
+import ../rules/model { Model }
 import ../rules/samples { drawn, ids }
 
 test "the advice says what the next draw could do to the circle" {
@@ -58,4 +59,39 @@ test "a desk that has been cleared isn't said to lack anything" {
   var current = drawn("dog>fence fence>dog hole>moat", 2)
   expect current.play(:stamp([0, 1]))
   expect about(current, []).starts_with("A clear desk.")
+}
+
+test "part of a circle gets no warning while there are cards to draw" {
+  for (last, said) in [("", "Stamping only these"), (" hole>moat", "The 2 cards")] {
+    current = drawn("dog>fence fence>dog noise>dog{last}", 3)
+    expect about(current, current.desk.group([0, 1])).starts_with(said)
+  }
+}
+
+test "on the last two days, just the picks that would cut the game short get a warning" (
+  file: FileNumber,
+) {
+  set_time_limit(120s)
+  var current = Game(cards.shuffled(file)), plain = Model { deal: cards.shuffled(file) }
+  while plain.day < 48 {
+    if plain.can_shred() {
+      oldest = plain.waiting[0].id
+      expect current.play(:shred(oldest)) and plain.shred(oldest)
+    }
+
+    expect current.play(:draw) and plain.draw()
+    if plain.day < 47 { continue }
+    whole = plain.largest().size
+    for group in plain.circles() {
+      picked = group.map(card => card.id)
+      var later = copy plain
+      expect later.stamp(picked)
+      expect about(current, current.desk.group(picked))
+        == if later.is_over() and group.size < whole {
+          "Stamping only these ends the game. The whole circle pays {model.points(whole)} points."
+        } else {
+          "The {group.size} cards you picked justify one another."
+        }
+    }
+  }
 }
