@@ -69,15 +69,15 @@ fn Sitting.check_controls(self) {
   expect @tab.is_enabled(css("#draw")) == @model.can_draw()
   expect @tab.count(css(".shred")) == if @model.can_shred() { 9 } else { 0 }
   expect @tab.count(css(".certificate")) == if @model.is_over() { 1 } else { 0 }
-  @check_offer(@model.largest())
+  @check_offer(@model.largest(), refusal: "No circle")
 }
 
-fn Sitting.check_offer(self, group: [Card]) {
+fn Sitting.check_offer(self, group: [Card], refusal: Str = "Check your picks") {
   is_circle = model.is_circle(group)
   expect @tab.is_enabled(css("#stamp")) == is_circle
   offer = "Stamp {group.size} | {model.points(group.size)} points"
   expect text_of(@tab, "#stamp b, #stamp small")
-    == if is_circle { offer } else { "Stamp | No circle" }
+    == if is_circle { offer } else { "Stamp | {refusal}" }
 }
 
 test "after every move of a game, the page shows the model's desk and its largest circle" {

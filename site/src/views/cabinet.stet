@@ -27,7 +27,16 @@ pub view Cabinet(on.close) {
       <button on.click={open(session.file)}>"This file again"</button>
     </div>
     <form class="by-number" on.submit={if @typed is some(file) { open(file) }}>
-      <label>"File number" <input inputmode="numeric" required value={edit @typed}/></label>
+      <label for="file-number">"File number"</label>
+      // The browser's own complaint would cover this if it were below the field.
+      <small id="file-range">"File numbers run from 1 to 99999999."</small>
+      <input
+        id="file-number"
+        aria-describedby="file-range"
+        inputmode="numeric"
+        required
+        value={edit @typed}
+      />
       <button>"Open"</button>
     </form>
     <h3>"Your best scores"</h3>

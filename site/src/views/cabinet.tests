@@ -41,6 +41,26 @@ test "a number that's no file leaves the game alone" {
   expect text_of(tab, "#day") == "6 of 48"
 }
 
+test "the range of file numbers is in sight when one outside it is refused" {
+  set_time_limit(120s)
+  tab = open_on_day(1)
+  tab.click("New game")
+  for (width, height) in [(1280, 800), (375, 667), (667, 375)] {
+    tab.resize(width, height)
+    for number in ["100000000", "0"] {
+      tab.type("File number", number)
+      tab.click("Open")
+      range = tab.bounding_box(css("dialog small", text: "File numbers run from 1 to 99999999."))
+      expect range.y >= 0.0 and range.y + range.height <= F64(height)
+      expect tab.bounding_boxes(css("form label, form input")).all(box => not box.overlaps(range))
+    }
+  }
+
+  tab.type("File number", "99999999")
+  tab.click("Open")
+  expect file_shown(tab) == "File 99999999, to date"
+}
+
 test "each button starts a game on day 0" {
   set_time_limit(120s)
   button = each("Today's file", "A random file", "This file again")

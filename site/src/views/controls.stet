@@ -72,7 +72,13 @@ view StampButton() {
       if is_ready { "Stamp {size}" } else { "Stamp" }
     </b>
     <small>
-      if is_ready { "{payout(size)} points" } else { "No circle" }
+      if is_ready {
+        "{payout(size)} points"
+      } else if session.picked.is_empty() {
+        "No circle"
+      } else {
+        "Check your picks"
+      }
     </small>
   </button>
 }

@@ -119,3 +119,11 @@ test "there's no warning if a circle would remain, or if the whole of it is pick
   for seat in [1, 5, 7, 8, 9] { pick(tab, seat) }
   expect text_of(tab, "#advice") == "The 7 cards you picked justify one another. Put back"
 }
+
+test "the stamp blames the picks if they can't be stamped, and otherwise says there's no circle" {
+  expect text_of(open_on_day(5, browser: "other"), "#stamp small") == "No circle"
+  (day, seat) = each((10, 3), (5, 1))
+  tab = open_on_day(day)
+  pick(tab, seat)
+  expect tab.is_disabled(css("#stamp")) and text_of(tab, "#stamp small") == "Check your picks"
+}
