@@ -43,3 +43,24 @@ h1 { margin: 0 auto 0 0; font: 700 1.35rem/1.1 var(--font-heading) }
 @media (max-width: 639px) {
   .desk-area { width: min(100%, max(320px, (100dvh - 205px) * 0.76)) }
 }
+
+/* On a phone that's held sideways, the desk and the moves fill the window, and the sheets follow. */
+@media (min-width: 560px) and (max-width: 999px) and (max-height: 519px) {
+  .office {
+    display: grid;
+    grid-template:
+      "desk header" auto
+      "desk alert" auto
+      "desk totals" auto
+      "desk controls" 1fr / minmax(0, calc((100dvh - 24px) / 0.7 + 16px)) minmax(172px, 1fr);
+    gap: 0 8px;
+    min-height: 0;
+    padding: 4px 6px 24px;
+  }
+
+  header { flex-wrap: wrap; justify-content: space-between }
+  h1 { width: 100%; font-size: 0.95rem }
+  .desk-area { display: grid; align-items: center; width: auto; min-height: calc(100dvh - 8px) }
+  .alert { grid-area: alert; margin-bottom: 4px; padding: 4px 6px; font-size: 0.72rem; line-height: 1.25 }
+  .counter > :global(.sheet) { grid-column: 1 / -1; margin-top: 8px }
+}

@@ -314,3 +314,46 @@ test "the whole desk and both moves fit on a phone, a tablet and a laptop" {
     }
   }
 }
+
+fn expect_the_game_in_sight(tab: BrowserTab, width: Int, height: Int) {
+  expect not tab.overflows_horizontally(css("html"))
+  expect tab.bounding_box(css(".office")).y == 0.0
+  parts = tab.bounding_boxes(css(".desk, #day, #score, #advice, #draw, #stamp"))
+  expect parts.size == 6
+  for index, part in parts { expect parts[..index].all(other => not other.overlaps(part)) }
+  for box in parts + tab.bounding_boxes(css(".paper, .shred")) {
+    expect box.x >= 0.0 and box.x + box.width <= F64(width)
+    expect box.y >= 0.0 and box.y + box.height <= F64(height)
+  }
+}
+
+test "a phone that's turned sideways shows the whole game, with cards as large as before" {
+  set_time_limit(120s)
+  (width, height) = each((844, 390), (667, 375))
+  tab = open_on_day(10)
+  tab.resize(375, 667)
+  wait(2s)
+  upright = tab.bounding_box(css("[data-seat='1']")).width
+  tab.resize(width, height)
+  wait(2s)
+  expect tab.bounding_boxes(css(".paper, .shred")).size == 18
+  expect_the_game_in_sight(tab, width, height)
+  expect tab.bounding_box(css("[data-seat='1']")).width >= upright - 1.0
+
+  // Longer advice neither pushes the moves out of the window nor shifts them under a finger.
+  before = tab.bounding_boxes(css(".move"))
+  for seat in [1, 2, 3, 4] { pick(tab, seat) }
+  expect_the_game_in_sight(tab, width, height)
+  expect tab.bounding_boxes(css(".move")) == before
+}
+
+test "on a phone that's held sideways, the certificate leads on to the next file" {
+  set_time_limit(120s)
+  tab = playing.open_on_last_circle()
+  tab.resize(667, 375)
+  stamp(tab)
+  wait(2s)
+  tab.click("Next file, please")
+  tab.click("Draw the first card")
+  expect text_of(tab, "#day") == "1 of 48"
+}

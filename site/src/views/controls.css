@@ -50,4 +50,15 @@ dd small { color: #cfc3a8; font-size: 0.8rem }
   .controls { position: sticky; bottom: 0; z-index: 5; padding: 4px 0 8px; background: var(--wall) }
 }
 
+/* Beside the low desk, the moves stay at the foot, so that longer advice doesn't shift them. */
+@media (min-width: 560px) and (max-width: 999px) and (max-height: 519px) {
+  .totals { grid-area: totals; padding-inline: 8px }
+  .totals div { flex-direction: column; gap: 0 }
+  .totals div:last-child { align-items: end }
+  dd { font-size: 1.25rem }
+  .controls { grid-area: controls; grid-template: 1fr auto auto / 1fr; gap: 6px; padding-top: 6px }
+  #advice { min-height: 0; font-size: 0.875rem; line-height: 1.25 }
+  .move { height: 50px }
+}
+
 @keyframes count-up { from { color: white; scale: 1.4 } }

@@ -13,7 +13,11 @@ import ./welcome { Welcome }
 
 var shape = shape_for_window()
 
+// app.css and controls.css have the same query.
+const sideways_phone = "(min-width: 560px) and (max-width: 999px) and (max-height: 519px)"
+
 fn shape_for_window() -> Shape {
+  if Window.matches_media(sideways_phone) { return :low }
   if Window.size().0 < 640 { :tall } else { :wide }
 }
 

@@ -10,10 +10,11 @@ pub fn on_ring(index: Int, count: Int, radius: F64) -> Point {
   Point { x: (radius * angle.sin()).round(), y: (-radius * angle.cos()).round() }
 }
 
-// A phone gets the tall desk.
+// A phone gets the tall desk, or the low one if it's held sideways.
 pub table Shape | width: F64 | height: F64 {
   wide          | 1000.0     | 770.0
   tall          | 600.0      | 790.0
+  low           | 800.0      | 560.0
 }
 
 pub const card_width = 172.0
@@ -33,10 +34,20 @@ const tall_seats = [
   (102, 146),
 ]
 
+const low_seats = [
+  (400, 100), (620, 100), (698, 284), (698, 468), (499, 468), (301, 468), (102, 468), (102, 284),
+  (180, 100),
+]
+
 pub fn Shape.middle(self) -> Point { Point { x: @width / 2.0, y: @height / 2.0 } }
 
 pub fn Shape.seat(self, seat: Seat) -> Point {
-  (x, y) = if self == :wide { wide_seats[seat] } else { tall_seats[seat] }
+  (x, y) = match self {
+    :wide => wide_seats[seat]
+    :tall => tall_seats[seat]
+    :low => low_seats[seat]
+  }
+
   Point { x: F64(x), y: F64(y) }
 }
 
