@@ -6,7 +6,7 @@ pages are experimental, and this one has been tried only in Chromium.
 
     stet run --watch                  # serves the page, and prints its address
     stet prove --thorough             # proves the claims
-    stet test --thorough --scripts    # runs the tests, some of which need Chromium
+    stet test --thorough --scripts    # runs the tests, some of which need Chromium or Python
 
 ## Guarding against slips
 
@@ -20,6 +20,7 @@ In detail:
 
 - The second and later clicks of a quick run on Draw do nothing while a card of the lit circle is on
   its last day. At any other time every click draws. A fresh click, or a key, draws even then.
+  The browser says which clicks make a run. A tap within half a second of the last is in one too.
 - If the saved game can't be read but the best scores can, the page keeps the scores, starts today's
   file, and says that only the game was lost. If the scores can't be read, or have two records for
   one file, it says so and starts afresh. Either way, the old text is set aside.
@@ -85,6 +86,9 @@ Moves:
 - A shred is accepted exactly when it names a waiting card, and the next card has no room. It
   removes just that one.
 - Only a draw takes time, and only a stamp changes the score. A refused move changes nothing.
+- The check on a repeated click objects exactly when a card of the circle is on its last day. If it
+  doesn't object, a draw leaves every card of the circle on the desk. Telling a repeated click from
+  a fresh one, and making the check, are only tested.
 - The game is over exactly when no move is allowed, so a player is never stuck.
 - Two circles pay more together than apart, and a larger circle pays more for each card.
 
@@ -108,6 +112,8 @@ Saved games:
   changes the records, and nor does opening a file.
 - A move, Take back or opening a file is refused if it was asked for in a position that's no longer
   the saved one. That the page passes the position that it shows is only tested.
+- The best scores that are found in a damaged save are all kept, with a new game, unless two are for
+  one file. Finding them, and saving them again, are only tested.
 
 ### Only tested
 
@@ -120,27 +126,32 @@ the desk. Keep it separate from the real rules.
 - The highlight, the cards, their days left, the amount of tape, the buttons and the score are
   compared with the model after every move of two whole games, which stamp circles of every size.
   Picking cards is compared on day 9 of generated files. These tests read the highlight's class and
-  label. Another measures its frame, and none reads its color.
+  label. Another measures its frame.
+- test/highlight.py reads pictures of file 3, day 10, on each shape of desk. The circle's cards, and
+  no others, must have a frame with a contrast of 3 to 1 against the blotter.
+- Runs of clicks on Draw are compared with the model through the first 16 days of nine files.
+- Generated damage to the game's part of a save must leave every best score in the next save.
 - The rules are compared with the model through generated games, and the odds of the next draw on
   day 8 of generated files. All that's proved of the odds is that they're given when a draw is
   allowed, add up to the cards left, and have a smaller worst case just when they count a shrink.
 - The advice on waiting is compared with every card that could come next, through generated games.
+  The warning about the last circle is compared with the model, for each circle on their last days.
 - That different files have different orders is tried on generated pairs.
 - No test can turn on a high-contrast theme, which drops shadows. So test/rings.sh refuses a ring
   that's drawn with one.
 - Examples cover the deck's contents, the points in the table above, which free seat a card gets,
   and which file each button opens.
 - They also cover the other clerks, the ranks, the advice, the certificate, the browser's storage,
-  two tabs at once, the keys (held or not), and fitting a small screen.
+  two tabs at once, the keys (held or not), quick taps, and fitting a phone either way up.
 
 The sounds are run by a test, but nobody has listened to them. The animations have been seen only
 as still pictures.
 
 ### Checked as the page runs
 
-A save is checked as it's read. If it's damaged, or has two records for one file, the page says so
-and starts afresh, and the old text is kept in storage under `permit-office.unread`. A saved move
-that the rules refuse is skipped.
+A save is checked as it's read. If it's damaged, or has two records for one file, the next move sets
+the old text aside in storage, under `permit-office.unread`. Only the latest such text is kept, and
+the page can't restore it. A saved move that can be read, but that the rules refuse, is skipped.
 
 Tabs share one game. If a tab has missed another's save, its next move only brings it up to date.
 
