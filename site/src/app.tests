@@ -168,6 +168,14 @@ test "a tab that hasn't heard of damage keeps the scores, and doesn't play on in
   expect text_of(tab, "#day") == "1 of 48" and best_scores(tab) == "7 | 8 | 1,200"
 }
 
+test "a first draw that comes across damage is made, and saved with the scores" {
+  tab = open_on_day(0, file: 20270301)
+  records = `"records":[{"file":1,"score":0,"largest_circle":2}]}`
+  tab.store(:local, "permit-office", `a{"file":3,` + records, is_heard: false)
+  draw(tab)
+  expect tab.stored(:local, "permit-office") == `{"file":20270301,"moves":["draw"],` + records
+}
+
 test "whatever happens to the game's part of a save, the next save has every best score" (
   points: List<u16>,
   start: u8,
