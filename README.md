@@ -8,19 +8,26 @@ pages are experimental, and this one has been tried only in Chromium.
     stet prove --thorough             # proves the claims
     stet test --thorough --scripts    # runs the tests, some of which need Chromium or Python
 
-## Guarding against slips
+## Guarding against mistakes
 
 These must always hold:
 
 - A repeated click on Draw never expires a card of the lit circle.
 - Damage to the game alone never costs a best score.
 - The cards of the largest group, and no others, are visibly lit.
+- An expedite brings forward just one card, the first that grants the chosen permit. No card is
+  lost, doubled or otherwise moved.
+- A player always holds from zero to two slips, and can't gain any by taking back or reloading.
+- The choice of permits gives away nothing about the in-tray's order.
 
 In detail:
 
 - The second and later clicks of a quick run on Draw do nothing while a card of the lit circle is on
   its last day. At any other time every click draws. A fresh click, or a key, draws even then.
   The browser says which clicks make a run. A tap within half a second of the last is in one too.
+- A double click on Expedite only opens the choice, and one on a permit makes just one move. The
+  later clicks of such a run do nothing, whatever is under the pointer by then, and so do those of
+  a run that closes the choice. A tap within half a second of the last, and beside it, is in its run.
 - If the saved game can't be read but the best scores can, the page keeps the scores, starts today's
   file, and says that only the game was lost. If the scores can't be read, or have two records for
   one file, it says so and starts afresh. Either way, the old text is set aside.
@@ -29,8 +36,8 @@ In detail:
 - If the picked cards can't be stamped, the Stamp button says "Check your picks". The filing cabinet
   shows that file numbers run from 1 to 99999999.
 - A phone that's held sideways, at 844 by 390 or 667 by 375, shows the whole desk, the day, the
-  points, the advice, Draw and Stamp together. The rest may need a scroll, and so may the welcome
-  and the certificate.
+  points, the slips, the advice, Draw, Expedite and Stamp together. The rest may need a scroll, and
+  so may the welcome and the certificate.
 
 ## Limits
 
@@ -41,7 +48,8 @@ In detail:
 
 **Draw** (D) until some cards meet all of each other's needs. They light up, and are tied together
 in red tape. **Stamp** them (S), or wait for a bigger circle and risk that a card expires. To stamp
-only part of the circle, click those cards first.
+only part of the circle, click those cards first. **Expedite** (E) spends an express slip, to draw
+the permit that you choose.
 
 | Cards  | 2  | 3  | 4   | 5   | 6   | 7   | 8   | 9   |
 |--------|----|----|-----|-----|-----|-----|-----|-----|
@@ -69,6 +77,24 @@ Decided here, where the brief is silent:
 - If there's no room, you have to stamp, or shred one card. That's the only time you can shred.
 - Stamping and shredding take no time, and can be taken back until the next draw or the end.
 - The game ends when there's nothing left to draw or stamp. You win a tie with a clerk.
+
+Express slips:
+
+- A game starts with one. Each stamp of five or more cards earns another, unless two are held.
+  Taking back a stamp restores the number held before it. Unused slips pay nothing.
+- You can expedite exactly when you hold a slip and could draw. That spends the slip, and draws the
+  in-tray's first card that grants the permit you choose, even if it's on top. The others keep their
+  order. In every other way it's a draw, so it takes a day and can't be taken back.
+- The choice shows how many cards of each permit are left, and the least and the greatest circle
+  that one of them would leave lit. No circle counts as 0. A permit with none left can't be chosen.
+- The choice hides no card. In a narrow window it takes the place of the advice and the three moves.
+  Tab goes through it, and Enter or Space chooses. Escape or its close button changes nothing, not
+  even the picks. Any move closes it, in any tab.
+- The clerks get slips too. One who is about to draw finds the permit whose least circle is the
+  greatest, taking the earliest from Dog to Noise on a tie. If that's at least seven, and larger than
+  the lit circle, the clerk expedites it.
+- A game that was saved before there were slips has those that its stamps would have earned. Its
+  clerks use theirs, which can change a finished game's rank.
 
 ## What's proved, and what's tested
 
