@@ -66,6 +66,7 @@ fn Sitting.check_desk(self) {
 
 fn Sitting.check_controls(self) {
   expect text_of(@tab, "#day, #score") == "{@model.day} of 48 | {@model.score().with_commas()}"
+  expect text_of(@tab, "#slips") == "{@model.slips}"
   expect @tab.is_enabled(css("#draw")) == @model.can_draw()
   expect @tab.count(css(".shred")) == if @model.can_shred() { 9 } else { 0 }
   expect @tab.count(css(".certificate")) == if @model.is_over() { 1 } else { 0 }

@@ -57,6 +57,7 @@ fn expect_alike(played: Game, model: Model) {
   expect played.circle().map(paper => paper.card) == model.largest()
   expect (played.day, played.score(), played.expired, played.shredded)
     == (model.day, model.score(), model.expired, model.shredded)
+  expect played.slips == model.slips
   expect (played.can_draw(), played.is_jammed(), played.is_over())
     == (model.can_draw(), model.can_shred(), model.is_over())
 }

@@ -8,6 +8,11 @@ import ./desk { Desk }
 pub type Move = draw | stamp(List<Int>) | shred(Int)
 pub Move is Json
 
+pub const most_slips = 2
+
+// A stamp of at least this many cards earns an express slip.
+pub const cards_for_a_slip = 5
+
 pub type Stamping { pub readonly day: Int, pub readonly papers: List<Paper> }
   claim can_stamp(@papers)
 
@@ -20,6 +25,7 @@ pub type Game {
   pub readonly stampings: List<Stamping>,
   pub readonly expired: Int,
   pub readonly shredded: Int,
+  pub readonly slips: Int,
 }
   claim 0 <= @day <= @deal.size
   claim @deal.all_distinct(card => card.id)
@@ -30,12 +36,14 @@ pub type Game {
   // The office loses nothing: each card that was drawn is waiting, stamped, expired or shredded.
   claim @day == @desk.papers.size + @stampings.sum(it => it.papers.size) + @expired + @shredded
   claim @expired >= 0 and @shredded >= 0
+  claim 0 <= @slips <= 2
 
 pub fn Game.new(take deal: List<Card>) -> Game {
   proved require deal.all_distinct(card => card.id)
   claim result.deal == old deal and result.day == 0 and result.score() == 0
+  claim result.slips == 1
 
-  Game { deal, day: 0, desk: Desk(), stampings: [], expired: 0, shredded: 0 }
+  Game { deal, day: 0, desk: Desk(), stampings: [], expired: 0, shredded: 0, slips: 1 }
 }
 
 pub fn Game.score(self) -> Int { @stampings.sum(stamping => stamping.points()) }
@@ -174,6 +182,7 @@ spec fn is_draw(before: Game, after: Game) -> Bool {
     and after.stampings == before.stampings
     and after.score() == before.score()
     and after.shredded == before.shredded
+    and after.slips == before.slips
 }
 
 fn Game.draw(edit self) -> Bool {
@@ -195,12 +204,14 @@ spec fn is_clearing(before: Game, after: Game, ids: [Int]) -> Bool {
 
 spec fn is_stamp(before: Game, after: Game, ids: [Int]) -> Bool {
   latest = after.stampings.last() else return false
+  earned = if before.named(ids).size >= 5 and before.slips != 2 { 1 } else { 0 }
   is_clearing(before, after, ids)
     and after.stampings[..after.stampings.size - 1] == before.stampings
     and latest.papers == before.named(ids)
     and latest.day == before.day
     and after.score() == before.score() + payout(before.named(ids).size)
     and after.shredded == before.shredded
+    and after.slips == before.slips + earned
 }
 
 fn Game.stamp(edit self, ids: [Int]) -> Bool {
@@ -208,6 +219,7 @@ fn Game.stamp(edit self, ids: [Int]) -> Bool {
 
   papers = @desk.group(ids)
   if not can_stamp(papers) { return false }
+  if papers.size >= cards_for_a_slip and @slips < most_slips { @slips += 1 }
   @stampings.push(Stamping { day: @day, papers })
   @desk.clear(ids)
   true
@@ -218,6 +230,7 @@ spec fn is_shred(before: Game, after: Game, id: Int) -> Bool {
     and after.stampings == before.stampings
     and after.score() == before.score()
     and after.shredded == before.shredded + 1
+    and after.slips == before.slips
 }
 
 fn Game.shred(edit self, id: Int) -> Bool {

@@ -41,3 +41,11 @@ test "the unseen cards don't give away their order" {
   deal = cards_of("dog>fence fence>dog hole>moat")
   expect Game(deal.reversed()).unseen() == deal
 }
+
+test "a stamp of five cards earns a slip, unless two are held, and one of four doesn't" {
+  var game = drawn("dog>fence fence>dog ".repeat(7).trim(), 9)
+  expect game.play(:stamp([0, 1, 2, 3])) and game.slips == 1
+  expect game.play(:stamp([4, 5, 6, 7, 8])) and game.slips == 2
+  for _ in 0..5 { expect game.play(:draw) }
+  expect game.play(:stamp([9, 10, 11, 12, 13])) and game.slips == 2
+}

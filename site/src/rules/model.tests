@@ -11,6 +11,7 @@ pub data Model {
   stamped_sizes: List<Int> = [],
   expired: Int = 0,
   shredded: Int = 0,
+  slips: Int = 1,
 }
 
 pub fn points(size: Int) -> Int { points_by_size[size] }
@@ -62,6 +63,7 @@ pub fn Model.stamp(edit self, ids: [Int]) -> Bool {
   group = @waiting.filter(card => ids.has(card.id))
   if not is_circle(group) { return false }
   @stamped_sizes.push(group.size)
+  if group.size > 4 { @slips = min(2, @slips + 1) }
   @waiting.retain(card => not group.has(card))
   true
 }

@@ -3,16 +3,16 @@
   display: flex;
   justify-content: space-between;
   margin: 0;
-  padding: 8px 16px;
+  padding: 8px 12px;
   border-radius: 6px;
   background: var(--ink);
   color: #cfc3a8;
 }
 
-.totals div { display: flex; align-items: baseline; gap: 10px }
-dt { color: inherit; font-size: 0.7rem; letter-spacing: 0.15em; text-transform: uppercase }
-dd { margin: 0; color: var(--brass); font: 700 1.7rem/1.15 var(--typewriter) }
-dd small { color: #cfc3a8; font-size: 0.8rem }
+.totals div { display: flex; align-items: baseline; gap: 6px }
+dt { color: inherit; font-size: 0.7rem; letter-spacing: 0.08em; text-transform: uppercase }
+dd { margin: 0; color: var(--brass); font: 700 min(1.55rem, 6vw)/1.95rem var(--typewriter); white-space: nowrap }
+dd small { color: #cfc3a8; font-size: 0.55em; line-height: 1 }
 #score { animation: count-up 0.6s ease-out }
 
 .controls { display: grid; grid-template-columns: 1fr 1fr; gap: 8px 10px }
@@ -54,8 +54,10 @@ dd small { color: #cfc3a8; font-size: 0.8rem }
 @media (min-width: 560px) and (max-width: 999px) and (max-height: 519px) {
   .totals { grid-area: totals; padding-inline: 8px }
   .totals div { flex-direction: column; gap: 0 }
+  .totals div:nth-child(2) { align-items: center }
   .totals div:last-child { align-items: end }
-  dd { font-size: 1.25rem }
+  dt { font-size: 0.65rem; letter-spacing: 0.03em }
+  dd { font-size: 1.1rem; line-height: 1.3 }
   .controls { grid-area: controls; grid-template: 1fr auto auto / 1fr; gap: 6px; padding-top: 6px }
   #advice { min-height: 0; font-size: 0.875rem; line-height: 1.25 }
   .move { height: 50px }

@@ -1,4 +1,4 @@
-// The day, the score, and the choice between drawing and stamping.
+// The day, the slips, the score, and the choice between drawing and stamping.
 import icons { Icon }
 import ../rules/cards { deck }
 import ../rules/circles { can_stamp, payout }
@@ -10,6 +10,10 @@ pub view Totals() {
     <div>
       <dt>"Day"</dt>
       <dd id="day">"{session.current.day}" <small>" of {deck.size}"</small></dd>
+    </div>
+    <div>
+      <dt>"Slips"</dt>
+      <dd id="slips">"{session.current.slips}"</dd>
     </div>
     <div>
       <dt>"Points"</dt>

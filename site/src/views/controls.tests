@@ -127,3 +127,15 @@ test "the stamp blames the picks if they can't be stamped, and otherwise says th
   pick(tab, seat)
   expect tab.is_disabled(css("#stamp")) and text_of(tab, "#stamp small") == "Check your picks"
 }
+
+test "a stamp of six earns a slip, which Take back returns, and a stamp of three earns none" {
+  tab = open_on_day(10)
+  expect text_of(tab, "#slips") == "1"
+  stamp(tab)
+  expect text_of(tab, "#score") == "260" and text_of(tab, "#slips") == "2"
+  tab.click("Take back")
+  expect text_of(tab, "#slips") == "1"
+  for seat in [3, 5, 7] { pick(tab, seat) }
+  stamp(tab)
+  expect text_of(tab, "#score") == "50" and text_of(tab, "#slips") == "1"
+}
