@@ -19,7 +19,7 @@ pub action show(before: Game, move: Move) {
   serial = @next_serial
   @next_serial += 1
   @departures.push(match move {
-    :draw => Departure { serial, fate: :expired, papers: before.desk.expiring() }
+    :draw | :expedite(_) => Departure { serial, fate: :expired, papers: before.desk.expiring() }
     :stamp(ids) => Departure { serial, fate: :approved, papers: before.desk.group(ids) }
     :shred(id) => Departure { serial, fate: :shredded, papers: before.desk.group([id]) }
   })
@@ -30,7 +30,7 @@ pub action show(before: Game, move: Move) {
 
 pub fn make_sound(before: Game, move: Move, after: Game) {
   match move {
-    :draw => sound.flick()
+    :draw | :expedite(_) => sound.flick()
     :stamp(ids) => sound.stamp(ids.size)
     :shred(_) => sound.shredder()
   }

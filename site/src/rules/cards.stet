@@ -1,4 +1,5 @@
 // The permits, and the deck that grants and demands them.
+import json { Json }
 import random
 
 // The permits stand in a ring. Most cards demand a neighbor, which keeps small circles common.
@@ -12,6 +13,8 @@ pub table Permit | label: Str {
   party          | "Party"
   noise          | "Noise"
 }
+
+pub Permit is Json
 
 // A card expires when it has waited for `term` days.
 pub data Card { key id: Int, grant: Permit, demands: List<Permit>, term: Int }

@@ -117,9 +117,9 @@ fn Career.play(edit self, move: Move) -> Bool {
   claim result or identical(self, old self)
   claim @file == old @file and @game() == (old self).game().after(move)
 
-  // Take back gives just what was there before, unless the move was a draw or a finish.
+  // Take back gives just what was there before, unless the move drew a card or was a finish.
   claim if result {
-    is_final = move == :draw or @game().is_over()
+    is_final = move is :draw | :expedite(_) or @game().is_over()
     identical(@taken_back(), if is_final { self } else { old self })
   }
 
@@ -172,9 +172,9 @@ fn Career.keep_if_best(edit self, record: Record) {
   @records.push(record)
 }
 
-// A draw shows a card, so it's final. So is the move that ends the game.
+// A draw or an expedite shows a card, so it's final. So is the move that ends the game.
 pub fn Career.can_take_back(self) -> Bool {
-  @moves.last() is some(move) and move != :draw and not @game().is_over()
+  @moves.last() is some(move) and not move.draws_a_card() and not @game().is_over()
 }
 
 // Returns false if there's nothing to take back.
@@ -186,6 +186,10 @@ fn Career.take_back(edit self) -> Bool {
   // Nobody gets to see a card and then unsee it, or to reopen a game that has been scored.
   claim @game().day == (old self).game().day
   claim if (old self).game().is_over() { identical(self, old self) }
+
+  // Nor does anyone gain a slip by it, or get back one that was spent.
+  claim @game().slips <= (old self).game().slips
+  claim @game().slips_spent == (old self).game().slips_spent
 
   if not @can_take_back() { return false }
   spec undone = @moves[@moves.size - 1]

@@ -1,4 +1,5 @@
 import random
+import ./cards { Permit }
 import ./model { Model }
 
 test "the file of the day is its date" {
@@ -36,10 +37,21 @@ test "a move that's refused isn't saved" {
   expect career.moves == [:draw]
 }
 
+test "an expedite is saved by its permit's name, and can't be taken back" {
+  var career = Career { file: 3 }
+  expect career.play(:expedite(:moat)) and not career.take_back()
+  expect json.encode(career) == `{"file":3,"moves":[{"expedite":"moat"}],"records":[]}`
+}
+
+test "a forged save can't spend more slips than it has" {
+  forged = json.decode<Career>(`{"file":3,"moves":[{"expedite":"moat"},{"expedite":"dog"}]}`).game()
+  expect (forged.day, forged.slips, forged.slips_spent) == (1, 0, 1)
+}
+
 // Many of these moves aren't allowed. Good stamps are rare, so that the desk often fills.
 fn random_move(model: Model, edit rng: random.Rng) -> Move {
   ids = model.waiting.map(card => card.id) + [rng.below(50)]
-  match rng.below(12) {
+  match rng.below(13) {
     0 => {
       circles = model.circles()
       if circles.is_empty() { return :stamp([]) }
@@ -47,6 +59,7 @@ fn random_move(model: Model, edit rng: random.Rng) -> Move {
     }
     1..=2 => :stamp(List.filled_by(rng.below(9), _ => ids[rng.below(ids.size)]))
     3..=5 => :shred(ids[rng.below(ids.size)])
+    6 => :expedite(Permit.all[rng.below(8)])
     else => :draw
   }
 }
@@ -57,7 +70,10 @@ fn expect_alike(played: Game, model: Model) {
   expect played.circle().map(paper => paper.card) == model.largest()
   expect (played.day, played.score(), played.expired, played.shredded)
     == (model.day, model.score(), model.expired, model.shredded)
-  expect played.slips == model.slips
+  expect (played.slips, played.slips_spent, played.can_expedite())
+    == (model.slips, model.slips_spent, model.can_expedite())
+  expect played.unseen() == model.deal[model.day..].sorted_by(card => card.id)
+  expect played.last_drawn() == model.deal[..model.day].last()
   expect (played.can_draw(), played.is_jammed(), played.is_over())
     == (model.can_draw(), model.can_shred(), model.is_over())
 }
@@ -80,11 +96,12 @@ test "a whole game, with refused moves and Take back, agrees with the model" (
         :draw => model.draw()
         :stamp(ids) => model.stamp(ids)
         :shred(id) => model.shred(id)
+        :expedite(permit) => model.expedite(permit)
       }
 
       expect career.play(move) == is_allowed
       if not is_allowed { continue }
-      if move == :draw { since_draw.clear() } else { since_draw.push(before) }
+      if model.day > before.day { since_draw.clear() } else { since_draw.push(before) }
     }
 
     expect_alike(career.game(), model)

@@ -1,12 +1,14 @@
 // A whole game: the in-tray, the desk, and what has left it.
 import json { Json }
-import ./cards { Card }
+import ./cards { Card, Permit }
 import ./circles { Paper, can_stamp, is_within, justifies_itself, payout }
 import ./desk { Desk }
 
 // A move names cards by their ids.
-pub type Move = draw | stamp(List<Int>) | shred(Int)
+pub type Move = draw | stamp(List<Int>) | shred(Int) | expedite(Permit)
 pub Move is Json
+
+pub fn Move.draws_a_card(self) -> Bool { self is :draw | :expedite(_) }
 
 pub const most_slips = 2
 
@@ -19,13 +21,14 @@ pub type Stamping { pub readonly day: Int, pub readonly papers: List<Paper> }
 pub fn Stamping.points(self) -> Int { payout(@papers.size) }
 
 pub type Game {
-  deal: List<Card>,
+  deal: List<Card>,       // The cards that were drawn, in that order, and then the in-tray.
   pub readonly day: Int,  // This is also how many cards have been drawn.
   pub readonly desk: Desk,
   pub readonly stampings: List<Stamping>,
   pub readonly expired: Int,
   pub readonly shredded: Int,
   pub readonly slips: Int,
+  pub readonly slips_spent: Int,
 }
   claim 0 <= @day <= @deal.size
   claim @deal.all_distinct(card => card.id)
@@ -37,13 +40,24 @@ pub type Game {
   claim @day == @desk.papers.size + @stampings.sum(it => it.papers.size) + @expired + @shredded
   claim @expired >= 0 and @shredded >= 0
   claim 0 <= @slips <= 2
+  // Each slip, held or spent, is the first one or was earned by a stamp that still stands.
+  claim 0 <= @slips_spent <= 1 + @stampings.count(it => it.papers.size >= 5) - @slips
 
 pub fn Game.new(take deal: List<Card>) -> Game {
   proved require deal.all_distinct(card => card.id)
   claim result.deal == old deal and result.day == 0 and result.score() == 0
-  claim result.slips == 1
+  claim result.slips == 1 and result.slips_spent == 0
 
-  Game { deal, day: 0, desk: Desk(), stampings: [], expired: 0, shredded: 0, slips: 1 }
+  Game {
+    deal,
+    day: 0,
+    desk: Desk(),
+    stampings: [],
+    expired: 0,
+    shredded: 0,
+    slips: 1,
+    slips_spent: 0,
+  }
 }
 
 pub fn Game.score(self) -> Int { @stampings.sum(stamping => stamping.points()) }
@@ -111,6 +125,12 @@ pub fn Game.can_draw(self) -> Bool {
   @cards_left() > 0 and @desk.has_room()
 }
 
+pub fn Game.can_expedite(self) -> Bool {
+  claim result == any permit: Permit { @allows(:expedite(permit)) }
+
+  @slips > 0 and @can_draw()
+}
+
 // There's a card to draw, and nowhere to put it.
 pub fn Game.is_jammed(self) -> Bool {
   claim result == (@day < @deal.size and @desk.stays_full())
@@ -139,6 +159,9 @@ pub spec fn Game.allows(self, move: Move) -> Bool {
     :draw => @day < @deal.size and not @desk.stays_full()
     :stamp(ids) => not @named(ids).is_empty() and justifies_itself(@named(ids))
     :shred(id) => @day < @deal.size and @desk.stays_full() and not @named([id]).is_empty()
+    :expedite(permit) => @slips >= 1
+      and not @desk.stays_full()
+      and any card in @deal[@day..] { card.grant == permit }
   }
 }
 
@@ -146,13 +169,15 @@ pub spec fn Game.allows(self, move: Move) -> Bool {
 pub fn Game.play(edit self, move: Move) -> Bool {
   claim result == (old self).allows(move)
   claim result or identical(self, old self)
-  claim @deal == old @deal
+  claim move is :expedite(_) or (@deal == old @deal and @slips_spent == old @slips_spent)
+  claim is_permutation(@deal, old @deal)  // No card is lost or doubled.
   claim never panics
   claim if result {
     match move {
-      :draw => is_draw(old self, self)
+      :draw => is_draw(old self, self, old @deal[old @day]) and @slips == old @slips
       :stamp(ids) => is_stamp(old self, self, ids)
       :shred(id) => is_shred(old self, self, id)
+      :expedite(permit) => is_expedite(old self, self, permit)
     }
   }
 
@@ -160,6 +185,7 @@ pub fn Game.play(edit self, move: Move) -> Bool {
     :draw => @draw()
     :stamp(ids) => @stamp(ids)
     :shred(id) => @shred(id)
+    :expedite(permit) => @expedite(permit)
   }
 }
 
@@ -170,29 +196,50 @@ pub fn Game.after(self, move: Move) -> Game {
   next
 }
 
-// Every waiting paper ages by one day or expires, and the deal's next card arrives.
-spec fn is_draw(before: Game, after: Game) -> Bool {
+// Every waiting paper ages by one day or expires, and the card arrives.
+spec fn is_draw(before: Game, after: Game, card: Card) -> Bool {
   (waiting, papers) = (before.desk.papers, after.desk.papers)
   newest = papers.last() else return false
   after.day == before.day + 1
     and papers[..papers.size - 1]
       == waiting.filter(it => not it.is_on_last_day()).map(it => Paper { ..it, age: it.age + 1 })
-    and newest.card == before.deal[before.day]
+    and newest.card == card
     and newest.age == 0
     and after.stampings == before.stampings
     and after.score() == before.score()
     and after.shredded == before.shredded
-    and after.slips == before.slips
 }
 
 fn Game.draw(edit self) -> Bool {
-  claim if result { is_draw(old self, self) }
+  claim if result { is_draw(old self, self, old @deal[old @day]) }
 
   if not @can_draw() { return false }
   @expired += @desk.expiring().size
   @desk.receive(@deal[@day])
   @day += 1
   true
+}
+
+// A slip is spent, and the in-tray's first card for the permit is drawn. No other card moves.
+spec fn is_expedite(before: Game, after: Game, permit: Permit) -> Bool {
+  (drawn, tray) = (before.deal[..before.day], before.deal[before.day..])
+  at = tray.find_where(card => card.grant == permit) else return false
+  is_draw(before, after, tray[at])
+    and after.deal == drawn + [tray[at]] + tray[..at] + tray[at + 1..]
+    and after.slips == before.slips - 1
+    and after.slips_spent == before.slips_spent + 1
+}
+
+fn Game.expedite(edit self, permit: Permit) -> Bool {
+  claim if result { is_expedite(old self, self, permit) }
+
+  if not @can_expedite() { return false }
+  at = @deal[@day..].find_where(card => card.grant == permit) else return false
+  card = @deal.remove(@day + at)
+  @deal.insert(@day, card)
+  @slips -= 1
+  @slips_spent += 1
+  @draw()
 }
 
 // Just those papers go, and no time passes.

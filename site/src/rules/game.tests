@@ -49,3 +49,21 @@ test "a stamp of five cards earns a slip, unless two are held, and one of four d
   for _ in 0..5 { expect game.play(:draw) }
   expect game.play(:stamp([9, 10, 11, 12, 13])) and game.slips == 2
 }
+
+test "an expedite draws the permit's first card, and leaves the others in their order" {
+  var game = drawn("dog>fence/1 hole>moat noise>dog moat>hole party>ghost moat>castle", 1)
+  expect game.play(:expedite(:moat))
+  expect (game.day, game.expired, game.slips, game.slips_spent) == (2, 1, 0, 1)
+  for _ in 0..4 { expect game.play(:draw) }
+  expect ids(game.desk.papers) == [3, 1, 2, 4, 5]
+}
+
+test "an expedite needs a slip, room on the desk and a card that grants the permit" {
+  var game = drawn("dog>fence hole>moat moat>hole", 1)
+  expect not game.play(:expedite(:dog)) and game.slips == 1
+  expect game.play(:expedite(:hole)) and game.slips == 0
+  expect not game.play(:expedite(:moat))
+
+  var jammed = drawn("dog>fence ".repeat(10).trim(), 9)
+  expect not jammed.play(:expedite(:dog)) and jammed.slips == 1
+}

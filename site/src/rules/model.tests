@@ -1,6 +1,6 @@
 // A slow, plain version of the game, written from README.md, for tests to compare with. It shares
 // only the cards with the real rules, so that one slip can't change both.
-import ./cards { Card }
+import ./cards { Card, Permit }
 
 const points_by_size = [0, 0, 20, 50, 100, 170, 260, 380, 540, 750]
 
@@ -12,6 +12,7 @@ pub data Model {
   expired: Int = 0,
   shredded: Int = 0,
   slips: Int = 1,
+  slips_spent: Int = 0,
 }
 
 pub fn points(size: Int) -> Int { points_by_size[size] }
@@ -46,17 +47,28 @@ fn Model.is_full(self) -> Bool { @waiting.count(card => @days_left(card) > 1) ==
 
 pub fn Model.can_draw(self) -> Bool { @day < @deal.size and not @is_full() }
 
+pub fn Model.can_expedite(self) -> Bool { @slips > 0 and @can_draw() }
+
 pub fn Model.can_shred(self) -> Bool { @day < @deal.size and @is_full() }
 
 pub fn Model.is_over(self) -> Bool { @day == @deal.size and @circles().is_empty() }
 
-// Each of the three moves returns false if it isn't allowed.
+// Each of the four moves returns false if it isn't allowed.
 pub fn Model.draw(edit self) -> Bool {
   if not @can_draw() { return false }
   @day += 1
   @expired += @waiting.count(card => @days_left(card) == 0)
   @waiting = @waiting.filter(card => @days_left(card) > 0) + [@deal[@day - 1]]
   true
+}
+
+pub fn Model.expedite(edit self, permit: Permit) -> Bool {
+  granting = @deal[@day..].filter(card => card.grant == permit)
+  if granting.is_empty() or not @can_expedite() { return false }
+  @deal = @deal[..@day] + [granting[0]] + @deal[@day..].filter(card => card != granting[0])
+  @slips -= 1
+  @slips_spent += 1
+  @draw()
 }
 
 pub fn Model.stamp(edit self, ids: [Int]) -> Bool {
