@@ -55,6 +55,16 @@ pub fn Desk.receive(edit self, card: Card) {
   @papers = papers
 }
 
+// The size that the largest circle would have if this card came next.
+pub fn Desk.circle_size_with(self, card: Card) -> Int {
+  proved require @has_room()
+  proved require every paper in @papers { paper.card.id != card.id }
+
+  var tomorrow = self
+  tomorrow.receive(card)
+  circles.largest(tomorrow.papers).size
+}
+
 fn free_seat(papers: [Paper]) -> Seat {
   proved require papers.size < desk_size
   claim every paper in papers { paper.seat != result }

@@ -1,5 +1,4 @@
 // The odds of the next draw. They use only what a player could find out by counting cards.
-import ./circles
 import ./game { Game }
 
 // How many of the unseen cards would leave the largest circle larger, the same size or smaller.
@@ -19,9 +18,7 @@ pub fn of(current: Game) -> Forecast? {
   today = current.circle().size
   var odds = Forecast { grows: 0, holds: 0, shrinks: 0, worst: today }
   for card in current.unseen() {
-    var desk = copy current.desk
-    desk.receive(card)
-    tomorrow = circles.largest(desk.papers).size
+    tomorrow = current.desk.circle_size_with(card)
     odds.worst = min(odds.worst, tomorrow)
     if tomorrow > today {
       odds.grows += 1

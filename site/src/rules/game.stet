@@ -77,9 +77,12 @@ pub fn Game.cards_left(self) -> Int {
 
 pub fn Game.last_drawn(self) -> Card? { @deal[..@day].last() }
 
-// The cards that haven't been drawn. They're sorted, so that no caller can peek at the next one.
+// The cards that haven't been drawn, in their order. Only a claim can call this.
+pub spec fn Game.in_tray(self) -> [Card] { @deal[@day..] }
+
+// The same cards. They're sorted, so that no caller can peek at the next one.
 pub fn Game.unseen(self) -> List<Card> {
-  claim is_permutation(result, @deal[@day..])
+  claim is_permutation(result, @in_tray())
   claim every index in 1..result.size { result[index - 1].id <= result[index].id }
 
   @deal[@day..].sorted_by(card => card.id)
@@ -161,7 +164,7 @@ pub spec fn Game.allows(self, move: Move) -> Bool {
     :shred(id) => @day < @deal.size and @desk.stays_full() and not @named([id]).is_empty()
     :expedite(permit) => @slips >= 1
       and not @desk.stays_full()
-      and any card in @deal[@day..] { card.grant == permit }
+      and any card in @in_tray() { card.grant == permit }
   }
 }
 
@@ -222,7 +225,7 @@ fn Game.draw(edit self) -> Bool {
 
 // A slip is spent, and the in-tray's first card for the permit is drawn. No other card moves.
 spec fn is_expedite(before: Game, after: Game, permit: Permit) -> Bool {
-  (drawn, tray) = (before.deal[..before.day], before.deal[before.day..])
+  (drawn, tray) = (before.deal[..before.day], before.in_tray())
   at = tray.find_where(card => card.grant == permit) else return false
   is_draw(before, after, tray[at])
     and after.deal == drawn + [tray[at]] + tray[..at] + tray[at + 1..]

@@ -53,6 +53,18 @@ pub fn Model.can_shred(self) -> Bool { @day < @deal.size and @is_full() }
 
 pub fn Model.is_over(self) -> Bool { @day == @deal.size and @circles().is_empty() }
 
+// The size of the largest circle after each card that's left of this permit, least first.
+pub fn Model.sizes_after(self, permit: Permit) -> List<Int> {
+  var sizes = List<Int>()
+  for card in @deal[@day..].filter(it => it.grant == permit) {
+    var tomorrow = Model { ..self, deal: @deal[..@day] + [card] }
+    if not tomorrow.draw() { panic("there's no room for a card") }
+    sizes.push(tomorrow.largest().size)
+  }
+
+  sizes.sorted()
+}
+
 // Each of the four moves returns false if it isn't allowed.
 pub fn Model.draw(edit self) -> Bool {
   if not @can_draw() { return false }
