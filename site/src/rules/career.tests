@@ -92,13 +92,7 @@ test "a whole game, with refused moves and Take back, agrees with the model" (
       if since_draw.pop() is some(earlier) { model = earlier }
     } else {
       (move, before) = (random_move(model, edit rng), copy model)
-      is_allowed = match move {
-        :draw => model.draw()
-        :stamp(ids) => model.stamp(ids)
-        :shred(id) => model.shred(id)
-        :expedite(permit) => model.expedite(permit)
-      }
-
+      is_allowed = model.play(move)
       expect career.play(move) == is_allowed
       if not is_allowed { continue }
       if model.day > before.day { since_draw.clear() } else { since_draw.push(before) }

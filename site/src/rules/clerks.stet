@@ -1,8 +1,9 @@
 // The clerks at the other counters. They play the same file by the same rules, and see no more than
 // the player does, so their scores show how much of the player's was luck.
-import ./cards { FileNumber }
+import ./cards { FileNumber, Permit }
 import ./circles { Paper, desk_size, grants }
 import ./game { Game, Move }
+import ./offers
 
 pub table Clerk | title: Str      | habit: Str {
   hasty         | "Mr. Hastings"  | "stamps at once"
@@ -27,7 +28,27 @@ fn Clerk.play_through(self, file: FileNumber) -> Game {
 
 fn Clerk.choose(self, current: Game) -> Move {
   if @would_stamp(current) { return :stamp(current.circle().map(paper => paper.card.id)) }
-  if current.can_draw() { :draw } else { :shred(least_useful(current).card.id) }
+  if not current.can_draw() { return :shred(least_useful(current).card.id) }
+  if worth_a_slip(current) is some(permit) { :expedite(permit) } else { :draw }
+}
+
+// A clerk spends a slip only to be sure of a circle that's at least this large.
+const circle_worth_a_slip = 7
+
+// On a tie, it's the earliest permit.
+fn worth_a_slip(current: Game) -> Permit? {
+  var best: Permit? = none, size_to_beat: Int = max(circle_worth_a_slip - 1, current.circle().size)
+
+  // A draw adds only one card, so on most days there's no need to work out the offers.
+  if current.desk.lasting().size < size_to_beat { return none }
+  for offer in offers.of(current) {
+    if offer.sizes is some(sizes) and sizes.least > size_to_beat {
+      best = offer.permit
+      size_to_beat = sizes.least
+    }
+  }
+
+  best
 }
 
 fn Clerk.would_stamp(self, current: Game) -> Bool {

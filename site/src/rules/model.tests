@@ -1,6 +1,7 @@
 // A slow, plain version of the game, written from README.md, for tests to compare with. It shares
-// only the cards with the real rules, so that one slip can't change both.
+// only the cards and the names of the moves with the real rules, so one mistake can't change both.
 import ./cards { Card, Permit }
+import ./game { Move }
 
 const points_by_size = [0, 0, 20, 50, 100, 170, 260, 380, 540, 750]
 
@@ -66,6 +67,15 @@ pub fn Model.sizes_after(self, permit: Permit) -> List<Int> {
 }
 
 // Each of the four moves returns false if it isn't allowed.
+pub fn Model.play(edit self, move: Move) -> Bool {
+  match move {
+    :draw => @draw()
+    :stamp(ids) => @stamp(ids)
+    :shred(id) => @shred(id)
+    :expedite(permit) => @expedite(permit)
+  }
+}
+
 pub fn Model.draw(edit self) -> Bool {
   if not @can_draw() { return false }
   @day += 1

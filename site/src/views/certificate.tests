@@ -15,7 +15,7 @@ test "a whole game ends in a certificate, and is kept as a record" {
   test_tabs.wait(2s)
   expect text_of(tab, ".you .seal") == "2 | 3 | 2 | 5 | 2 | 4 | 4"
   expect text_of(tab, ".certificate h2, .outcome")
-    == "Senior Registrar | for coming second, with 480 points"
+    == "Acting Deputy Clerk | for coming third, with 480 points"
   expect text_of(tab, ".audit") == "22 stamped · 19 expired · 1 shredded · 6 still waiting"
   expect tab.count(css(".medal")) == 5 and tab.count(css(".rosette .link")) == 7
   expect tab.is_disabled(css("#draw")) and tab.is_disabled("Take back")
