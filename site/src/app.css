@@ -25,7 +25,7 @@ h1 { margin: 0 auto 0 0; font: 700 1.35rem/1.1 var(--font-heading) }
   h1 { font-size: 1.7rem }
 }
 
-/* The counter goes below the desk, which leaves room for the two moves. */
+/* The counter goes below the desk, which leaves room for the moves. */
 @media (max-width: 999px) {
   .office {
     display: flex;

@@ -24,8 +24,9 @@ fn press(event: KeyEvent) {
   order = @listener.press(event, commands.all) else return
   match order {
     :draw => session.draw()
+    :expedite => session.open_choice()
     :stamp => session.stamp()
-    :put_back => session.put_back()
+    :put_back => if session.is_choosing { session.close_choice() } else { session.put_back() }
     :take_back => session.take_back()
     :new_game => @panel = :cabinet
     :help => @panel = :handbook

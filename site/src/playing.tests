@@ -12,6 +12,7 @@
 //    9    2    Castle < Moat         10   3 5 7
 //   10    6    Dog < Fence           10   1 3 5 6 7 9   (the desk is jammed)
 import test_tabs { BrowserTab, css, open_tab }
+import ./rules/cards { Permit }
 
 pub fn open_on_day(day: Int, file: Int = 3, browser: Str = "tab") -> BrowserTab {
   tab = open_tab("/", browser: browser)
@@ -30,6 +31,15 @@ pub fn draw_in_run(tab: BrowserTab, count: Int) {
   tab.fire_event(css("#draw"), "click", detail: "{count}")
 }
 
+pub fn open_choice(tab: BrowserTab) { tab.click(css("#expedite")) }
+
+pub fn choose(tab: BrowserTab, permit: Permit) { tab.click(css("[data-permit='{permit.name}']")) }
+
+pub fn expedite(tab: BrowserTab, permit: Permit) {
+  open_choice(tab)
+  choose(tab, permit)
+}
+
 pub fn stamp(tab: BrowserTab) { tab.click(css("#stamp")) }
 
 pub fn pick(tab: BrowserTab, seat: Int) { tab.click(css("[data-seat='{seat}'] .paper")) }
@@ -45,15 +55,23 @@ pub fn seats_with(tab: BrowserTab, selector: Str) -> List<Int> {
     .filter(seat => tab.count(css("[data-seat='{seat}'] {selector}")) > 0)
 }
 
-// Ms. Prudence's game of file 15, up to her last stamp. Seats 1, 2, 4, 5, 7, 8 and 9 are lit.
-const last_circle =
+// The first 39 days of a game of file 15, which uses no slips.
+const up_to_day_39 =
   `{"file":15,"moves":["draw","draw","draw","draw","draw","draw","draw","draw","draw",`
     + `{"shred":43},"draw",{"shred":22},"draw",{"shred":16},"draw",`
     + `{"stamp":[1,6,9,10,15,28,33,42]},"draw","draw","draw","draw","draw","draw","draw","draw",`
     + `"draw",{"shred":40},"draw",{"shred":11},"draw",{"stamp":[14,18,26,27,35,37]},"draw",`
     + `"draw","draw","draw","draw","draw",{"shred":23},"draw",{"shred":46},"draw",`
     + `{"stamp":[0,2,3,7,44]},"draw","draw","draw","draw","draw","draw","draw",{"shred":4},`
-    + `"draw",{"stamp":[24,31,38,41,45,47]},"draw","draw","draw","draw","draw","draw","draw",`
+    + `"draw"`
+
+// That game, as the page saved it before there were slips.
+pub const before_slips = up_to_day_39 + `],"records":[{"file":15,"score":1610,"largest_circle":8}]}`
+
+// The same game, up to its last stamp. Seats 1, 2, 4, 5, 7, 8 and 9 are lit.
+const last_circle =
+  up_to_day_39
+    + `,{"stamp":[24,31,38,41,45,47]},"draw","draw","draw","draw","draw","draw","draw",`
     + `{"shred":36},"draw",{"shred":17},"draw"]}`
 
 pub fn open_on_last_circle() -> BrowserTab {

@@ -1,8 +1,9 @@
-// The game that's being played, and the cards that the player has picked out.
+// The game that's being played, the cards that the player has picked out, and whether the choice
+// of a permit is open.
 import locale
 import storage
 import ./effects
-import ./rules/cards { FileNumber }
+import ./rules/cards { FileNumber, Permit }
 import ./rules/career { Career, Request }
 import ./rules/clerks
 import ./rules/game { Move }
@@ -11,6 +12,7 @@ const save_key = "permit-office"
 
 var first_file = todays_file()
 var picked_ids: List<Int> = []
+pub var is_choosing = false
 
 live saved = storage.slot(save_key, Career(@first_file), on.outside_change: tidy())
 live saved_text = storage.slot(save_key, "", from_text: verbatim)
@@ -74,6 +76,7 @@ fn play(move: Move) {
   before = copy @current
   if not submit(:play(move)) { return }
   put_back()
+  @is_choosing = false
   effects.show(before, move)
   effects.make_sound(before, move, @current)
 }
@@ -81,6 +84,7 @@ fn play(move: Move) {
 // Forgets whatever belonged to the position that was on the desk before.
 fn tidy() {
   put_back()
+  @is_choosing = false
   effects.clear()
 }
 
@@ -90,6 +94,15 @@ pub fn draw() { play(:draw) }
 pub fn draw_again() {
   if not @current.is_circle_expiring() { draw() }
 }
+
+pub fn open_choice() { @is_choosing = @current.can_expedite() }
+
+pub fn close_choice() {
+  @is_choosing = false
+  Window.focus("expedite")
+}
+
+pub fn expedite(permit: Permit) { play(:expedite(permit)) }
 
 pub fn stamp() { play(:stamp(@proposed.map(paper => paper.card.id))) }
 

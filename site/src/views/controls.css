@@ -15,15 +15,15 @@ dd { margin: 0; color: var(--brass); font: 700 min(1.55rem, 6vw)/1.95rem var(--t
 dd small { color: #cfc3a8; font-size: 0.55em; line-height: 1 }
 #score { animation: count-up 0.6s ease-out }
 
-.controls { display: grid; grid-template-columns: 1fr 1fr; gap: 8px 10px }
+.controls { position: relative; display: grid; grid-template-columns: repeat(3, 1fr); gap: 8px 6px }
 #advice { grid-column: 1 / -1; min-height: 2.7em; margin: 0; font-size: 0.95rem; line-height: 1.35 }
 
 .move {
   display: grid;
   grid-template-columns: auto auto;
   place-content: center;
-  justify-items: start;
-  gap: 0 10px;
+  align-items: center;
+  gap: 0 4px;
   height: 62px;
   padding: 0;
   border: 0;
@@ -33,19 +33,20 @@ dd small { color: #cfc3a8; font-size: 0.55em; line-height: 1 }
   color: white;
 }
 
+#expedite:enabled { background: #3d4f7a }
 #stamp:enabled { background: var(--red) }
 .move:enabled:hover { filter: brightness(1.15) }
 .move:enabled:active { translate: 0 2px; box-shadow: none }
 .move:disabled { background: #d9cdb0; box-shadow: none; color: var(--faint-ink); opacity: 1 }
-.move :global(svg) { grid-row: span 2; width: 28px; height: 28px }
-.move b { font: 700 1.15rem/1.2 var(--font-heading) }
-.move small { color: inherit; font-size: 0.82rem; line-height: 1.2 }
+.move :global(svg) { justify-self: end; width: 18px; height: 18px }
+.move b { justify-self: start; font: 700 min(1.15rem, 4.8vw)/1.2 var(--font-heading) }
+.move small { grid-column: span 2; color: inherit; font-size: min(0.82rem, 3.6vw); line-height: 1.2 }
 
 @media (max-width: 999px) {
   .totals { order: -1; padding-block: 2px }
 }
 
-/* The two moves stay within reach, unless they would hide much of the desk. */
+/* The moves stay within reach, unless they would hide much of the desk. */
 @media (max-width: 999px) and (min-height: 520px) {
   .controls { position: sticky; bottom: 0; z-index: 5; padding: 4px 0 8px; background: var(--wall) }
 }
@@ -58,9 +59,9 @@ dd small { color: #cfc3a8; font-size: 0.55em; line-height: 1 }
   .totals div:last-child { align-items: end }
   dt { font-size: 0.65rem; letter-spacing: 0.03em }
   dd { font-size: 1.1rem; line-height: 1.3 }
-  .controls { grid-area: controls; grid-template: 1fr auto auto / 1fr; gap: 6px; padding-top: 6px }
+  .controls { grid-area: controls; grid-template: 1fr auto auto auto / 1fr; gap: 4px; padding-top: 6px }
   #advice { min-height: 0; font-size: 0.875rem; line-height: 1.25 }
-  .move { height: 50px }
+  .move { height: 46px }
 }
 
 @keyframes count-up { from { color: white; scale: 1.4 } }

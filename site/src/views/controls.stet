@@ -1,9 +1,10 @@
-// The day, the slips, the score, and the choice between drawing and stamping.
+// The day, the slips, the score, and the buttons that draw, expedite and stamp.
 import icons { Icon }
 import ../rules/cards { deck }
 import ../rules/circles { can_stamp, payout }
 import ../session
 import ../words/advice
+import ./choice { Choice }
 
 pub view Totals() {
   <dl class="totals">
@@ -32,7 +33,9 @@ pub view Controls() {
       }
     </p>
     <DrawButton/>
+    <ExpediteButton/>
     <StampButton/>
+    if session.is_choosing { <Choice/> }
   </div>
 }
 
@@ -58,6 +61,20 @@ view DrawButton() {
     <small>
       if current.is_jammed() { "Desk is full" } else { "{current.cards_left()} left" }
     </small>
+  </button>
+}
+
+view ExpediteButton() {
+  <button
+    id="expedite"
+    class="move"
+    aria-expanded={session.is_choosing}
+    disabled={not session.current.can_expedite()}
+    on.click={session.open_choice()}
+  >
+    <Icon name={icons.zap}/>
+    <b>"Expedite"</b>
+    <small>{session.current.slips.with_noun("slip", "slips")}</small>
   </button>
 }
 

@@ -9,7 +9,8 @@ test "the stamp clears the largest circle, and pays what it offered, once" {
   tab = open_on_day(5)
   expect tab.is_disabled(css("#stamp"))
   for _ in 0..2 { draw(tab) }
-  expect text_of(tab, ".move b, .move small") == "Draw | 41 left | Stamp 3 | 50 points"
+  expect text_of(tab, ".move b, .move small")
+    == "Draw | 41 left | Expedite | 1 slip | Stamp 3 | 50 points"
   tab.double_click(css("#stamp"))
   expect text_of(tab, "#day, #score") == "7 of 48 | 50"
   expect seats_with(tab, ".paper") == [1, 4, 8, 9]

@@ -1,0 +1,40 @@
+// The choice of a permit to send for.
+import icons { Icon }
+import ../rules/offers { Offer, Sizes }
+import ../session
+import ./emblem { Emblem }
+
+// The focus starts on the sheet and not on a permit, so that a stray Enter spends no slip.
+pub view Choice() {
+  <section class="choice" aria-label="Send for a permit" tabindex="-1" autofocus>
+    <h2>"Send for a permit"</h2>
+    <div class="permits">
+      for offer in offers.of(session.current) { <PermitButton offer={offer}/> }
+    </div>
+    <button class="close ghost" aria-label="Close the choice" on.click={session.close_choice()}>
+      <Icon name={icons.x}/>
+    </button>
+  </section>
+}
+
+view PermitButton(offer: Offer) {
+  <button
+    class="permit"
+    data-permit={offer.permit.name}
+    disabled={offer.sizes is none}
+    on.click={session.expedite(offer.permit)}
+  >
+    <b style.background-color={emblem.color(offer.permit)}>
+      <Emblem permit={offer.permit}/>
+      {offer.permit.label}
+    </b>
+    <span class="left">"{offer.left} left"</span>
+    if offer.sizes is some(sizes) {
+      <span class="circle">"Circle " <strong>{range(sizes)}</strong></span>
+    }
+  </button>
+}
+
+fn range(sizes: Sizes) -> Text {
+  if sizes.least == sizes.greatest { "{sizes.least}" } else { "{sizes.least} to {sizes.greatest}" }
+}

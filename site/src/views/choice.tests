@@ -1,0 +1,137 @@
+import test_tabs { BrowserTab, css, open_tab, wait }
+import ../playing {
+  choose, draw, expedite, open_choice, open_on_day, pick, seats_with, stamp, text_of,
+}
+
+with test_tabs
+
+fn is_choosing(tab: BrowserTab) -> Bool { tab.is_visible(css(".choice")) }
+
+fn card_in(tab: BrowserTab, seat: Int) -> Text { text_of(tab, "[data-seat='{seat}'] .paper b") }
+
+test "the choice shows each permit's cards and circle, and closing it changes nothing" {
+  tab = open_on_day(9)
+  expect text_of(tab, "#slips") == "1" and seats_with(tab, ".in-circle") == [3, 5, 7]
+  pick(tab, 3)
+  saved = tab.stored(:local, "permit-office")
+  tab.press("e")
+  expect text_of(tab, ".permit b") == "Dog | Fence | Hole | Moat | Castle | Ghost | Party | Noise"
+  expect tab.texts(css(".permit .left")) == [5, 5, 5, 6, 5, 6, 5, 2].map(count => "{count} left")
+  expect text_of(tab, ".permit strong") == "6 | 3 | 3 | 9 | 3 | 3 to 4 | 3 to 4 | 3"
+
+  if each(true, false) { tab.press("escape") } else { tab.click("Close the choice") }
+  expect not is_choosing(tab) and tab.is_focused(css("#expedite"))
+  expect text_of(tab, "#day, #slips") == "9 of 48 | 1"
+  expect seats_with(tab, "[aria-pressed='true']") == [3]
+  expect tab.stored(:local, "permit-office") == saved
+}
+
+test "an expedited card arrives as a drawn one would, and the others follow in their order" {
+  tab = open_on_day(9)
+  pick(tab, 3)
+  expect card_in(tab, 5) == "Noise | Party | 3 days"
+  expedite(tab, :moat)
+  expect not is_choosing(tab) and text_of(tab, "#day, #slips") == "10 of 48 | 0"
+  expect card_in(tab, 6) == "Moat | Hole | 7 days" and card_in(tab, 5) == "Noise | Party | 2 days"
+  expect seats_with(tab, "[aria-pressed='true']") == [] and seats_with(tab, ".in-circle").size == 9
+  expect tab.is_disabled("Take back")
+  expect text_of(tab, ".tally b") == "5 | 5 | 5 | 5 | 5 | 6 | 5 | 2"
+  expect text_of(tab, ".memo p").starts_with("A Moat Permit requires a Hole Permit")
+
+  stamp(tab)
+  expect text_of(tab, "#slips, #score") == "1 | 750"
+  tab.click("Take back")
+  expect text_of(tab, "#slips, #score") == "0 | 0"
+  stamp(tab)
+  tab.reload()
+  expect text_of(tab, "#slips, #score") == "1 | 750"
+  for _ in 0..3 { draw(tab) }
+  expect [1, 5, 9].map(seat => card_in(tab, seat))
+    == ["Dog | Fence | 8 days", "Fence | Hole | 6 days", "Dog | Noise | Party | 12 days"]
+}
+
+test "a full desk can't expedite until there's room" {
+  tab = open_on_day(10)
+  tab.press("e")
+  expect text_of(tab, "#slips") == "1"
+    and tab.is_disabled(css("#expedite"))
+    and not is_choosing(tab)
+  stamp(tab)
+  expect tab.is_enabled(css("#expedite")) and not is_choosing(tab)
+}
+
+test "the top card costs a slip too, and a new game has a new slip" {
+  set_time_limit(120s)
+  tab = open_on_day(0)
+  open_choice(tab)
+  expect tab.texts(css(".permit .left")) == List.filled(8, "6 left")
+  expect tab.texts(css(".permit .circle")) == List.filled(8, "Circle 0")
+  choose(tab, :noise)
+  expect text_of(tab, "#day, #slips, .paper b") == "Noise | Dog | 7 days | 1 of 48 | 0"
+  tab.press("e")
+  expect tab.is_disabled(css("#expedite")) and not is_choosing(tab)
+  tab.click("New game")
+  tab.click("This file again")
+  expect text_of(tab, "#day, #slips") == "0 of 48 | 1"
+}
+
+test "a save from before there were slips has those that its stamps earned" {
+  set_time_limit(120s)
+  tab = open_on_day(0)
+  tab.store(:local, "permit-office", playing.before_slips)
+  tab.reload()
+  expect tab.is_visible("File 15, to date")
+  expect text_of(tab, "#day, #slips, #score") == "39 of 48 | 2 | 970"
+  open_choice(tab)
+  expect text_of(tab, "[data-permit='dog'] span") == "1 left | Circle 7"
+  expect text_of(tab, "[data-permit='moat'] span") == "2 left | Circle 7"
+  expect text_of(tab, "[data-permit='noise'] span") == "0 left"
+  expect tab.is_disabled(css("[data-permit='noise']"))
+  tab.click("Close the choice")
+  stamp(tab)
+  expect text_of(tab, "#slips, #score") == "2 | 1,230"
+  tab.click("Take back")
+  expect text_of(tab, "#slips, #score") == "2 | 970"
+  tab.click("New game")
+  expect text_of(tab, "tbody td") == "15 | 8 | 1,610"
+}
+
+test "a permit can be chosen by keys alone, but not by a stray Enter" {
+  tab = open_on_day(9)
+  for key in ["e", "enter"] { tab.press(key) }
+  expect is_choosing(tab) and text_of(tab, "#day") == "9 of 48"
+  for _ in 0..4 { tab.press("tab") }
+  tab.press(each("enter", "space"))
+  expect card_in(tab, 6) == "Moat | Hole | 7 days"
+  tab.press("s")
+  expect text_of(tab, "#score") == "750"
+}
+
+test "any move closes the choice, in this tab or another" {
+  tab = open_on_day(10)
+  for seat in [1, 6] { pick(tab, seat) }
+  stamp(tab)
+  open_choice(tab)
+  expect is_choosing(tab)
+  mover = if each(true, false) { tab } else { open_tab("/") }
+  mover.press(each("d", "s", "u"))
+  expect not is_choosing(tab)
+}
+
+test "two tabs that both spend one slip get one card for it" {
+  first = open_on_day(5)
+  before = first.stored(:local, "permit-office")
+  second = open_tab("/")
+  open_choice(second)
+  expedite(first, :moat)
+  expect not is_choosing(second) and text_of(second, "#day, #slips") == "6 of 48 | 0"
+
+  // This time the second tab hasn't heard of it.
+  spent = first.stored(:local, "permit-office")
+  second.store(:local, "permit-office", before)
+  open_choice(second)
+  second.store(:local, "permit-office", spent, is_heard: false)
+  choose(second, :dog)
+  expect not is_choosing(second) and text_of(second, "#day, #slips") == "6 of 48 | 0"
+  expect second.stored(:local, "permit-office") == spent
+}
