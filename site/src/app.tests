@@ -1,6 +1,6 @@
 import json
 import test_tabs { BrowserTab, css, open_tab, role, wait }
-import ./playing { draw, open_on_day, pick, seats_with, shred, stamp, text_of }
+import ./playing { draw, open_choice, open_on_day, pick, seats_with, shred, stamp, text_of }
 import ./rules/career { Career, Record }
 
 with test_tabs
@@ -310,24 +310,27 @@ test "clicking about at random breaks nothing" {
   open_on_day(10).run_random_steps(60)
 }
 
-test "the whole desk and both moves fit on a phone, a tablet and a laptop" {
+test "the whole desk and the moves fit on a phone, a tablet and a laptop" {
   set_time_limit(120s)
   tab = open_on_day(10)
   for (width, height) in [(375, 667), (820, 1100), (1366, 700)] {
     tab.resize(width, height)
     expect not tab.overflows_horizontally(css("html"))
-    for part in [".desk", "#draw", "#stamp"] {
+    for part in [".desk", "#draw", "#expedite", "#stamp"] {
       box = tab.bounding_box(css(part))
       expect box.y + box.height <= F64(height)
     }
   }
 }
 
-fn expect_the_game_in_sight(tab: BrowserTab, width: Int, height: Int) {
+const the_game = ".desk, #day, #slips, #score, #advice, #draw, #expedite, #stamp"
+
+// Each of the parts is in the window, and clear of the others.
+fn expect_in_sight(tab: BrowserTab, selector: Str, count: Int, width: Int, height: Int) {
   expect not tab.overflows_horizontally(css("html"))
   expect tab.bounding_box(css(".office")).y == 0.0
-  parts = tab.bounding_boxes(css(".desk, #day, #score, #advice, #draw, #stamp"))
-  expect parts.size == 6
+  parts = tab.bounding_boxes(css(selector))
+  expect parts.size == count and parts.all(part => part.width > 0.0)
   for index, part in parts { expect parts[..index].all(other => not other.overlaps(part)) }
   for box in parts + tab.bounding_boxes(css(".paper, .shred")) {
     expect box.x >= 0.0 and box.x + box.width <= F64(width)
@@ -345,14 +348,38 @@ test "a phone that's turned sideways shows the whole game, with cards as large a
   tab.resize(width, height)
   wait(2s)
   expect tab.bounding_boxes(css(".paper, .shred")).size == 18
-  expect_the_game_in_sight(tab, width, height)
+  expect_in_sight(tab, the_game, 8, width, height)
   expect tab.bounding_box(css("[data-seat='1']")).width >= upright - 1.0
 
   // Longer advice neither pushes the moves out of the window nor shifts them under a finger.
   before = tab.bounding_boxes(css(".move"))
   for seat in [1, 2, 3, 4] { pick(tab, seat) }
-  expect_the_game_in_sight(tab, width, height)
+  expect_in_sight(tab, the_game, 8, width, height)
   expect tab.bounding_boxes(css(".move")) == before
+}
+
+test "the game, and then the choice and every card, are in sight on a laptop and on a phone" {
+  set_time_limit(120s)
+  (width, height) = each((1280, 800), (375, 667), (844, 390), (667, 375))
+  tab = open_on_day(9)
+  tab.resize(width, height)
+  wait(2s)
+  expect_in_sight(tab, the_game, 8, width, height)
+  open_choice(tab)
+  expect text_of(tab, "#day") == "9 of 48" and tab.count(css(".paper")) == 8
+  expect_in_sight(tab, ".desk, #slips, .permit, .close", 11, width, height)
+  expect not tab.overflows_horizontally(css("[data-permit='ghost']"))
+}
+
+test "the longest totals fit on a phone" {
+  set_time_limit(120s)
+  tab = playing.open_on_last_circle()
+  for (width, height) in [(375, 667), (667, 375)] {
+    tab.resize(width, height)
+    wait(2s)
+    expect_in_sight(tab, the_game, 8, width, height)
+    expect not tab.overflows_horizontally(css(".totals"))
+  }
 }
 
 test "on a phone that's held sideways, the certificate leads on to the next file" {

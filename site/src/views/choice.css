@@ -1,8 +1,5 @@
-/* The choice lies just below the moves, over the in-tray's sheet. */
 .choice {
-  position: absolute;
-  inset: calc(100% + 8px) 0 auto;
-  z-index: 5;
+  grid-column: 1 / -1;
   display: grid;
   grid-template: "title close" auto "permits permits" 1fr / 1fr auto;
   align-items: center;
@@ -48,4 +45,21 @@ button:focus-visible { outline: 2px solid var(--brass) }
 @media (hover: hover) {
   .permit:enabled:hover { border-color: var(--brass) }
   .close:hover { background: #ffffff26 }
+}
+
+/* In a narrow window there's no room below the moves, so the choice takes their place. */
+@media (max-width: 999px) {
+  .choice { grid-row: 1 / -1; grid-template: "permits close" / 1fr auto; gap: 0; padding: 3px 0 3px 3px }
+  h2 { display: none }
+  .close { height: 100% }
+  .permits { gap: 3px }
+  .permit { height: 50px; font-size: min(0.78rem, 3.3vw) }
+}
+
+@media (min-width: 560px) and (max-width: 999px) and (max-height: 519px) {
+  .choice { grid-template: "title close" auto "permits permits" 1fr / 1fr auto; padding: 0 3px 3px }
+  h2 { display: block; padding-inline-start: 3px; font-size: 0.8rem }
+  .close { height: 32px }
+  .permits { grid-template-columns: 1fr 1fr }
+  .permit { height: auto; min-height: 44px }
 }

@@ -15,7 +15,7 @@ dd { margin: 0; color: var(--brass); font: 700 min(1.55rem, 6vw)/1.95rem var(--t
 dd small { color: #cfc3a8; font-size: 0.55em; line-height: 1 }
 #score { animation: count-up 0.6s ease-out }
 
-.controls { position: relative; display: grid; grid-template-columns: repeat(3, 1fr); gap: 8px 6px }
+.controls { display: grid; grid-template-columns: repeat(3, 1fr); gap: 8px 6px }
 #advice { grid-column: 1 / -1; min-height: 2.7em; margin: 0; font-size: 0.95rem; line-height: 1.35 }
 
 .move {
@@ -44,11 +44,13 @@ dd small { color: #cfc3a8; font-size: 0.55em; line-height: 1 }
 
 @media (max-width: 999px) {
   .totals { order: -1; padding-block: 2px }
+  .choosing > :is(#advice, .move) { display: none }
 }
 
 /* The moves stay within reach, unless they would hide much of the desk. */
 @media (max-width: 999px) and (min-height: 520px) {
   .controls { position: sticky; bottom: 0; z-index: 5; padding: 4px 0 8px; background: var(--wall) }
+  .choosing { position: static }
 }
 
 /* Beside the low desk, the moves stay at the foot, so that longer advice doesn't shift them. */

@@ -24,7 +24,7 @@ pub view Totals() {
 }
 
 pub view Controls() {
-  <div class="controls">
+  <div class="controls" class.choosing={session.is_choosing}>
     <p id="advice" role="status">
       {advice.about(session.current, session.picked)}
       if not session.picked.is_empty() {
