@@ -25,9 +25,8 @@ In detail:
 - The second and later clicks of a quick run on Draw do nothing while a card of the lit circle is on
   its last day. At any other time every click draws. A fresh click, or a key, draws even then.
   The browser says which clicks make a run. A tap within half a second of the last is in one too.
-- A double click on Expedite only opens the choice, and one on a permit makes just one move. The
-  later clicks of such a run do nothing, whatever is under the pointer by then, and so do those of
-  a run that closes the choice. A tap within half a second of the last, and beside it, is in its run.
+- A double click on Expedite only opens the choice, and one on a permit makes just one move. For
+  half a second, a click or a tap does nothing to a control that has taken the first one's place.
 - If the saved game can't be read but the best scores can, the page keeps the scores, starts today's
   file, and says that only the game was lost. If the scores can't be read, or have two records for
   one file, it says so and starts afresh. Either way, the old text is set aside.

@@ -1,6 +1,6 @@
 import json
 import test_tabs { BrowserTab, css, open_tab, role, wait }
-import ./playing { draw, open_choice, open_on_day, pick, seats_with, shred, stamp, text_of }
+import ./playing { draw, open_on_day, pick, seats_with, shred, stamp, text_of }
 import ./rules/career { Career, Record }
 
 with test_tabs
@@ -365,7 +365,7 @@ test "the game, and then the choice and every card, are in sight on a laptop and
   tab.resize(width, height)
   wait(2s)
   expect_in_sight(tab, the_game, 8, width, height)
-  open_choice(tab)
+  tab.double_click(css("#expedite"))
   expect text_of(tab, "#day") == "9 of 48" and tab.count(css(".paper")) == 8
   expect_in_sight(tab, ".desk, #slips, .permit, .close", 11, width, height)
   expect not tab.overflows_horizontally(css("[data-permit='ghost']"))

@@ -8,7 +8,11 @@ pub const all: List<Command<Order>> = [
   Command { id: :expedite, label: "Expedite a permit", keys: "e" },
   Command { id: :stamp, label: "Stamp the circle", keys: "s" },
   Command { id: :take_back, label: "Take back a stamp or a shred", keys: "u" },
-  Command { id: :put_back, label: "Close the choice, or put back the picked cards", keys: "escape" },
+  Command {
+    id: :put_back,
+    label: "Close the choice, or put back the picked cards",
+    keys: "escape",
+  },
   Command { id: :new_game, label: "Start a new game", keys: "n" },
   Command { id: :help, label: "Open this handbook", keys: "?" },
 ]

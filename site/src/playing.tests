@@ -69,10 +69,9 @@ const up_to_day_39 =
 pub const before_slips = up_to_day_39 + `],"records":[{"file":15,"score":1610,"largest_circle":8}]}`
 
 // The same game, up to its last stamp. Seats 1, 2, 4, 5, 7, 8 and 9 are lit.
-const last_circle =
-  up_to_day_39
-    + `,{"stamp":[24,31,38,41,45,47]},"draw","draw","draw","draw","draw","draw","draw",`
-    + `{"shred":36},"draw",{"shred":17},"draw"]}`
+const last_circle = up_to_day_39
+  + `,{"stamp":[24,31,38,41,45,47]},"draw","draw","draw","draw","draw","draw","draw",`
+  + `{"shred":36},"draw",{"shred":17},"draw"]}`
 
 pub fn open_on_last_circle() -> BrowserTab {
   tab = open_on_day(0)

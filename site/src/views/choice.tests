@@ -135,3 +135,84 @@ test "two tabs that both spend one slip get one card for it" {
   expect not is_choosing(second) and text_of(second, "#day, #slips") == "6 of 48 | 0"
   expect second.stored(:local, "permit-office") == spent
 }
+
+// It's Stet that drops the rest of a double click, once another control has taken the first's
+// place.
+test "a double click on a permit makes one move, which can replace a card on its last day" {
+  set_time_limit(120s)
+  (width, height) = each((1280, 800), (375, 667), (667, 375))
+  tab = open_on_day(13, file: 9)
+  tab.resize(width, height)
+  wait(2s)
+  expect seats_with(tab, ".in-circle").size == 9
+  expect text_of(tab, "[data-seat='5'] :is(.grant, .term) b") == "Noise | Last day"
+  open_choice(tab)
+  expect text_of(tab, "[data-permit='noise'] span") == "4 left | Circle 9"
+  expect text_of(tab, "[data-permit='dog'] span") == "5 left | Circle 0 to 3"
+  tab.double_click(css("[data-permit='noise']"))
+  expect text_of(tab, "#day, #score") == "14 of 48 | 0" and seats_with(tab, ".expired") == [5]
+  expect text_of(tab, "[data-seat='5'] .paper b") == "Noise | Party | Ghost | 12 days"
+  expect seats_with(tab, ".in-circle").size == 9
+}
+
+// Here there are two slips, all three moves are allowed, and the choice lies where they did.
+fn open_on_a_phone() -> BrowserTab {
+  tab = open_on_day(0)
+  tab.store(:local, "permit-office", playing.before_slips)
+  tab.resize(375, 667)
+  wait(2s)
+  tab
+}
+
+test "the second click on a permit or on Close does nothing, whichever move is under it" {
+  set_time_limit(120s)
+  tab = open_on_a_phone()
+  tab.press("s")
+  for (target, shown) in [
+    (".close", "39 of 48 | 2 | 1,230"),
+    ("[data-permit='castle']", "40 of 48 | 1 | 1,230"),
+  ] {
+    open_choice(tab)
+    tab.double_click(css(target))
+    expect text_of(tab, "#day, #slips, #score") == shown
+  }
+
+  wait(1s)
+  playing.draw(tab)
+  expect text_of(tab, "#day") == "41 of 48"
+}
+
+fn tap_at(tab: BrowserTab, x: F64, y: F64) {
+  tab.finger_down(css(".office"), x, y)
+  tab.finger_up()
+}
+
+test "a double tap only opens the choice, chooses once or closes it, and a later tap is heard" {
+  set_time_limit(120s)
+  (first, shown, is_open) = each(
+    ("#expedite", "39 of 48 | 2 | 970", true),
+    ("[data-permit='castle']", "40 of 48 | 1 | 970", false),
+    (".close", "39 of 48 | 2 | 970", false),
+  )
+  tab = open_on_a_phone()
+  if first != "#expedite" { tab.press("e") }
+  box = tab.bounding_box(css(first))
+  (x, y) = (box.x + box.width / 2.0, box.y + box.height - 20.0)
+  for stray in [0.0, 5.0] {
+    tap_at(tab, x + stray, y)
+    wait(300ms)
+  }
+
+  expect text_of(tab, "#day, #slips, #score") == shown and tab.is_visible(css(".choice")) == is_open
+  wait(300ms)
+  tap_at(tab, x, y)
+  expect text_of(tab, "#day, #slips, #score") != shown
+}
+
+test "a quick tap somewhere else is heard at once" {
+  set_time_limit(120s)
+  tab = open_on_a_phone()
+  tab.tap(css("#expedite"))
+  tab.tap(css("[data-permit='dog']"))
+  expect text_of(tab, "#day, #slips, #stamp b") == "40 of 48 | 1 | Stamp 7"
+}
