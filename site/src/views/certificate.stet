@@ -26,6 +26,7 @@ pub view Certificate() {
       "{stamped} stamped · {finished.expired} expired · {finished.shredded} shredded · "
       "{finished.desk.papers.size} still waiting"
     </p>
+    <p class="spent">"{finished.slips_spent.with_noun("express slip", "express slips")} spent"</p>
     <div class="row">
       <button class="primary" on.click={session.open(session.random_file())}>
         "Next file, please"

@@ -4,6 +4,7 @@ import widgets/shortcuts
 import ../commands
 import ../rules/cards { Card, Permit, deck }
 import ../rules/circles { Paper, desk_size, payout }
+import ../rules/game { cards_for_a_slip, most_slips }
 import ../session
 import ./card_face { CardFace }
 import ./seal { Seal }
@@ -23,7 +24,9 @@ pub view Welcome() {
       <b>"Draw"</b>
       " until some cards meet all of each other's needs, and they light up. "
       <b>"Stamp"</b>
-      " that circle, or wait for a bigger one that pays far more. But each draw takes a day, and cards expire."
+      " that circle, or wait for a bigger one that pays far more. But each draw takes a day, and cards expire. "
+      <b>"Expedite"</b>
+      " spends a scarce express slip, to send for the permit you need."
     </p>
     <button class="primary" on.click={session.draw()}>"Draw the first card"</button>
   </article>
@@ -68,6 +71,19 @@ pub view Handbook(on.close) {
         "The office closes when there's nothing left to draw or to stamp. Try to beat the other three clerks, who get the same cards."
       </li>
     </ol>
+    <h3>"Express slips"</h3>
+    <ul class="rules">
+      <li>
+        "You start with one slip. Each stamp of {cards_for_a_slip} or more cards earns another, unless you already hold {most_slips}. Taking the stamp back takes its slip back too. Unused slips pay nothing."
+      </li>
+      <li>
+        "Whenever you could draw, you can spend a slip to expedite a permit instead. You get the first card in the in-tray that grants it, and the others keep their order. Like any draw, it takes a day and can't be taken back."
+      </li>
+      <li>
+        "Before you choose, you see how many cards of each permit are left, and how large the circle would be. A range, such as 3 to 4, means that it depends on which card comes."
+      </li>
+      <li>"The other clerks get slips by the same rules."</li>
+    </ul>
     <h3>"What a circle pays"</h3>
     <ul class="payouts">
       for size in 2..=desk_size { <li><Seal size={size}/><b>"{payout(size)}"</b></li> }

@@ -17,3 +17,12 @@ test "the handbook lists what each circle pays" {
   tab.click("Understood")
   expect not tab.is_visible("Understood")
 }
+
+test "the notice mentions slips, and the handbook gives their rules and their key" {
+  tab = open_tab("/")
+  expect tab.has_text(css(".notice"), "Expedite spends a scarce express slip")
+  tab.click("How to play")
+  expect tab.has_text(css(".handbook"), "5 or more cards earns another, unless you already hold 2.")
+  tab.click("Keyboard shortcuts")
+  expect tab.is_visible("Expedite a permit")
+}
