@@ -2,7 +2,7 @@
 import random
 import test_tabs { BrowserTab, css, in_row }
 import ./playing { open_on_day, pick, seats_with, text_of }
-import ./rules/cards { Card }
+import ./rules/cards { Card, Permit }
 import ./rules/model { Model }
 
 with test_tabs
@@ -23,6 +23,10 @@ fn Sitting.seats_of(self, group: [Card]) -> List<Int> { group.map(card => @seat_
 fn Sitting.draw(edit self, click_count: Int = 1) {
   if click_count == 1 { playing.draw(@tab) } else { playing.draw_in_run(@tab, click_count) }
   expect @model.draw()
+  @seat_newest()
+}
+
+fn Sitting.seat_newest(edit self) {
   newest = @model.deal[@model.day - 1]
   taken = @seats_of(@model.waiting.filter(card => card != newest))
   others = seats_with(@tab, ".paper").filter(seat => not taken.has(seat))
@@ -68,6 +72,7 @@ fn Sitting.check_controls(self) {
   expect text_of(@tab, "#day, #score") == "{@model.day} of 48 | {@model.score().with_commas()}"
   expect text_of(@tab, "#slips") == "{@model.slips}"
   expect @tab.is_enabled(css("#draw")) == @model.can_draw()
+  expect @tab.is_enabled(css("#expedite")) == @model.can_expedite()
   expect @tab.count(css(".shred")) == if @model.can_shred() { 9 } else { 0 }
   expect @tab.count(css(".certificate")) == if @model.is_over() { 1 } else { 0 }
   @check_offer(@model.largest(), refusal: "No circle")
@@ -103,6 +108,54 @@ test "after every move of a game, the page shows the model's desk and its larges
 
   // The files were chosen so that a circle of every size is highlighted and stamped.
   for size in 2..=9 { expect sizes.has(size) }
+}
+
+fn Sitting.check_choice(self) {
+  var printed = List<Text>()
+  for permit in Permit.all {
+    sizes = @model.sizes_after(permit)
+    printed.push("{sizes.size} left")
+    most = sizes.last() else continue
+    printed.push(if sizes[0] == most { "Circle {most}" } else { "Circle {sizes[0]} to {most}" })
+  }
+
+  expect @tab.texts(css(".permit span")) == printed
+}
+
+fn Sitting.check_sheets(self) {
+  (newest, tray) = (@model.deal[@model.day - 1], @model.deal[@model.day..])
+  expect text_of(@tab, ".memo small") == "Form {newest.id + 1}-B"
+  expect @tab.texts(css(".tally b"))
+    == Permit.all.map(permit => "{tray.count(card => card.grant == permit)}")
+  if not @model.can_draw() { return }
+  today = @model.largest().size
+  grows = Permit.all.sum(permit => @model.sizes_after(permit).count(size => size > today))
+  expect text_of(@tab, ".forecast b.grows") == "{grows} of {tray.size}"
+}
+
+test "in a game that spends every slip, the choice and the sheets follow the cards that were drawn" {
+  set_time_limit(240s)
+  var sitting = Sitting(14)
+  while not sitting.model.is_over() {
+    if sitting.model.can_expedite() and sitting.model.waiting.size >= 6 {
+      playing.open_choice(sitting.tab)
+      sitting.check_choice()
+      last_permit = sitting.model.deal[47].grant
+      playing.choose(sitting.tab, last_permit)
+      expect sitting.model.expedite(last_permit)
+      sitting.seat_newest()
+    } else {
+      sitting.move_patiently()
+    }
+
+    sitting.check_desk()
+    sitting.check_controls()
+    sitting.check_sheets()
+  }
+
+  test_tabs.wait(2s)
+  expect text_of(sitting.tab, ".spent") == "{sitting.model.slips_spent} express slips spent"
+  expect sitting.model.slips_spent >= 3
 }
 
 test "in any file, picked cards can be stamped just when the model says so" (
