@@ -84,8 +84,19 @@ pub spec fn Game.in_tray(self) -> [Card] { @deal[@day..] }
 pub fn Game.unseen(self) -> List<Card> {
   claim is_permutation(result, @in_tray())
   claim every index in 1..result.size { result[index - 1].id <= result[index].id }
+  claim every card in result {
+    every paper in @desk.papers { paper.card.id != card.id }
+  }
 
   @deal[@day..].sorted_by(card => card.id)
+}
+
+pub proof fn unseen_hides_the_order(first: Game, second: Game) {
+  require is_permutation(first.in_tray(), second.in_tray())
+  claim identical(first.unseen(), second.unseen())
+
+  permutation_distinct(second.unseen(), second.in_tray(), card => card.id)
+  permutation_sorted(first.unseen(), second.unseen(), (a, b) => a.id < b.id)
 }
 
 pub fn Game.circle(self) -> List<Paper> {

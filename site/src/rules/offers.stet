@@ -17,33 +17,49 @@ pub fn of(current: Game) -> List<Offer> {
       and (it.sizes is not none) == current.allows(:expedite(it.permit))
   }
 
-  // Nobody spends a slip and then gets a circle that they weren't told of.
   claim every it in result {
-    if it.sizes is some(sizes) {
-      sizes.least <= current.after(:expedite(it.permit)).circle().size <= sizes.greatest
-    }
+    if it.sizes is some(sizes) { is_range(sizes, it.permit, current.desk, current.unseen()) }
   }
 
   if not current.can_expedite() { return [] }
   unseen = current.unseen()
+  prove has_room_for(current.desk, unseen)
+  prove every permit: Permit {
+    unseen.count(card => card.grant == permit)
+      == current.in_tray().count(card => card.grant == permit)
+  } by {
+    permutation_filter(unseen, current.in_tray(), card => card.grant == permit)
+  }
+
   Permit.all.map(permit => offer(permit, current.desk, unseen))
 }
 
-fn offer(permit: Permit, desk: Desk, unseen: [Card]) -> Offer {
-  proved require desk.has_room()
-  proved require every card in unseen {
-    every paper in desk.papers { paper.card.id != card.id }
-  }
+// Each of the permit's cards would give a size in the range, and both ends are reached.
+spec fn is_range(sizes: Sizes, permit: Permit, desk: Desk, unseen: [Card]) -> Bool {
+  require has_room_for(desk, unseen)
 
-  // Each end of the range is what one of the permit's cards would give.
-  claim if result.sizes is some(sizes) {
-    (any card in unseen {
+  (every card in unseen {
+    card.grant != permit or sizes.least <= desk.circle_size_with(card) <= sizes.greatest
+  })
+    and (any card in unseen {
       card.grant == permit and desk.circle_size_with(card) == sizes.least
     })
-      and any card in unseen {
-        card.grant == permit and desk.circle_size_with(card) == sizes.greatest
-      }
+    and any card in unseen {
+      card.grant == permit and desk.circle_size_with(card) == sizes.greatest
+    }
+}
+
+spec fn has_room_for(desk: Desk, unseen: [Card]) -> Bool {
+  desk.has_room() and every card in unseen {
+    every paper in desk.papers { paper.card.id != card.id }
   }
+}
+
+fn offer(permit: Permit, desk: Desk, unseen: [Card]) -> Offer {
+  proved require has_room_for(desk, unseen)
+  claim result.permit == permit and result.left == unseen.count(card => card.grant == permit)
+  claim (result.sizes is not none) == any card in unseen { card.grant == permit }
+  claim if result.sizes is some(sizes) { is_range(sizes, permit, desk, unseen) }
 
   sizes = unseen.filter(card => card.grant == permit).map(card => desk.circle_size_with(card))
   if sizes.min() is some(least) and sizes.max() is some(greatest) {
@@ -53,8 +69,31 @@ fn offer(permit: Permit, desk: Desk, unseen: [Card]) -> Offer {
   Offer { permit, left: 0, sizes: none }
 }
 
+proof fn expedite_brings_an_unseen_card(current: Game, permit: Permit) {
+  claim if current.allows(:expedite(permit)) {
+    any card in current.unseen() {
+      card.grant == permit
+        and current.desk.circle_size_with(card) == current.after(:expedite(permit)).circle().size
+    }
+  }
+}
+
+// Nobody spends a slip and then gets a circle that they weren't told of.
+pub proof fn keep_their_word(current: Game, chosen: Offer) {
+  require of(current).has(chosen)
+  claim if chosen.sizes is some(sizes) {
+    sizes.least <= current.after(:expedite(chosen.permit)).circle().size <= sizes.greatest
+  }
+
+  expedite_brings_an_unseen_card(current, chosen.permit)
+}
+
+// Two games that differ in the in-tray's order get the same offers.
 pub proof fn give_nothing_away(first: Game, second: Game) {
   require first.desk == second.desk and first.slips == second.slips
   require is_permutation(first.in_tray(), second.in_tray())
   claim of(first) == of(second)
+
+  game.unseen_hides_the_order(first, second)
+  prove first.can_expedite() == second.can_expedite()
 }
