@@ -95,7 +95,6 @@ pub proof fn unseen_hides_the_order(first: Game, second: Game) {
   require is_permutation(first.in_tray(), second.in_tray())
   claim identical(first.unseen(), second.unseen())
 
-  permutation_distinct(second.unseen(), second.in_tray(), card => card.id)
   permutation_sorted(first.unseen(), second.unseen(), (a, b) => a.id < b.id)
 }
 

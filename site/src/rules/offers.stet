@@ -27,8 +27,6 @@ pub fn of(current: Game) -> List<Offer> {
   prove every permit: Permit {
     unseen.count(card => card.grant == permit)
       == current.in_tray().count(card => card.grant == permit)
-  } by {
-    permutation_filter(unseen, current.in_tray(), card => card.grant == permit)
   }
 
   Permit.all.map(permit => offer(permit, current.desk, unseen))
@@ -95,5 +93,4 @@ pub proof fn give_nothing_away(first: Game, second: Game) {
   claim of(first) == of(second)
 
   game.unseen_hides_the_order(first, second)
-  prove first.can_expedite() == second.can_expedite()
 }
