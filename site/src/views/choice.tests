@@ -216,3 +216,23 @@ test "a quick tap somewhere else is heard at once" {
   tab.tap(css("[data-permit='dog']"))
   expect text_of(tab, "#day, #slips, #stamp b") == "40 of 48 | 1 | Stamp 7"
 }
+
+// Stet drops the second tap, but the third comes after its half second.
+test "a run of taps that starts on a permit and goes on to Draw doesn't expire a lit card" {
+  set_time_limit(120s)
+  tab = open_on_day(7, file: 8)
+  tab.resize(375, 667)
+  wait(2s)
+  open_choice(tab)
+  box = tab.bounding_box(css("[data-permit='castle']"))
+  (x, y) = (box.x + box.width / 2.0, box.y + box.height / 2.0)
+  for _ in 0..4 {
+    tap_at(tab, x, y)
+    wait(300ms)
+  }
+
+  expect text_of(tab, "#day") == "8 of 48" and seats_with(tab, ".in-circle .last-day") != []
+  wait(300ms)
+  tap_at(tab, x, y)
+  expect text_of(tab, "#day") == "9 of 48"
+}

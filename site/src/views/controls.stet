@@ -44,18 +44,29 @@ const quick_tap_ms = 500.0
 
 view DrawButton() {
   var last_tap_ms: F64? = none
+  var is_quick_tap = false
 
-  // Chromium counts a run of taps 1, 2, 3, 1, so those have to be timed as well.
-  fn draw(event: PointerEvent) {
-    is_quick_tap =
-      event.touch and @last_tap_ms is some(last) and event.time_stamp - last < quick_tap_ms
+  // Chromium counts a run of taps 1, 2, 3, 1, so those have to be timed as well. They're timed as
+  // the finger lifts, since Stet drops a click that closely follows one on the choice.
+  fn time_tap(event: PointerEvent) {
+    @is_quick_tap = @last_tap_ms is some(last) and event.time_stamp - last < quick_tap_ms
     @last_tap_ms = if event.touch { event.time_stamp } else { none }
-    if event.click_count > 1 or is_quick_tap { session.draw_again() } else { session.draw() }
+  }
+
+  fn draw(event: PointerEvent) {
+    is_repeat = event.click_count > 1 or (event.touch and @is_quick_tap)
+    if is_repeat { session.draw_again() } else { session.draw() }
   }
 
   current = session.current
 
-  <button id="draw" class="move" disabled={not current.can_draw()} on.click={draw(event)}>
+  <button
+    id="draw"
+    class="move"
+    disabled={not current.can_draw()}
+    on.pointerup={time_tap(event)}
+    on.click={draw(event)}
+  >
     <Icon name={icons.inbox}/>
     <b>"Draw"</b>
     <small>
