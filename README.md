@@ -41,6 +41,7 @@ In detail:
 ## Limits
 
 - A browser that's killed may lose its latest moves, and a record with them.
+- While the browser's storage is full, a reload loses the unsaved moves, an expedite among them.
 - A screen of 320 by 568 needs a scroll.
 
 ## How to play
@@ -74,7 +75,7 @@ Decided here, where the brief is silent:
 - The deck has 48 cards, six for each of eight permits. They last 7, 10 or 12 days.
 - A card on its last day expires just before the next one arrives, which can make room for it.
 - If there's no room, you have to stamp, or shred one card. That's the only time you can shred.
-- Stamping and shredding take no time, and can be taken back until the next draw or the end.
+- Stamping and shredding take no time, and can be taken back until the next card or the end.
 - The game ends when there's nothing left to draw or stamp. You win a tie with a clerk.
 
 Express slips:
@@ -90,8 +91,8 @@ Express slips:
   Tab goes through it, and Enter or Space chooses. Escape or its close button changes nothing, not
   even the picks. Any move closes it, in any tab.
 - The clerks get slips too. One who is about to draw finds the permit whose least circle is the
-  greatest, taking the earliest from Dog to Noise on a tie. If that's at least seven, and larger than
-  the lit circle, the clerk expedites it.
+  greatest, taking the earliest from Dog to Noise on a tie. If that's at least seven, and larger
+  than the lit circle, the clerk expedites it.
 - A game that was saved before there were slips has those that its stamps would have earned. Its
   clerks use theirs, which can change a finished game's rank.
 
@@ -110,12 +111,26 @@ Moves:
   exactly one day older, removes just those whose term is up, and adds the next card at age 0.
 - A shred is accepted exactly when it names a waiting card, and the next card has no room. It
   removes just that one.
-- Only a draw takes time, and only a stamp changes the score. A refused move changes nothing.
+- An expedite is accepted exactly when a slip is held, there's room, and a card of that permit is
+  left. It spends one slip, and is then a draw of the first such card. The rest keep their order,
+  and no other move reorders the in-tray.
+- Only a draw or an expedite takes time, and only a stamp changes the score. A refused move changes
+  nothing.
 - The check on a repeated click objects exactly when a card of the circle is on its last day. If it
   doesn't object, a draw leaves every card of the circle on the desk. Telling a repeated click from
   a fresh one, and making the check, are only tested.
 - The game is over exactly when no move is allowed, so a player is never stuck.
 - Two circles pay more together than apart, and a larger circle pays more for each card.
+
+Slips:
+
+- A game starts with one, and always has from zero to two. A stamp adds one exactly when it has five
+  or more cards and fewer than two are held. A draw or a shred leaves them alone.
+- The number said to be spent goes up by one with each expedite, and with nothing else.
+- The choice has the eight permits in order, just when a slip can be spent. Each has the number of
+  its cards that are left, and the least and the greatest circle that they would give. The circle
+  that an expedite really leaves is in that range.
+- Two games with the same desk, slips and cards left get the same choice, whatever the cards' order.
 
 The desk:
 
@@ -131,8 +146,8 @@ Saved games:
 
 - A shuffle keeps the same cards, and each date has a file number of its own.
 - A saved game's position is what its moves lead to, and its next move follows the rules above.
-- Take back after a stamp or a shred restores just what was there before. It never undoes a draw or
-  a finish, and never touches the records.
+- Take back after a stamp or a shred restores just what was there before. It never undoes a draw,
+  an expedite or a finish, never adds a slip, and never touches the records.
 - A file's first finish, or a better one, becomes its only record. Nothing else that a move does
   changes the records, and nor does opening a file.
 - A move, Take back or opening a file is refused if it was asked for in a position that's no longer
@@ -152,6 +167,9 @@ the desk. Keep it separate from the real rules.
   compared with the model after every move of two whole games, which stamp circles of every size.
   Picking cards is compared on day 9 of generated files. These tests read the highlight's class and
   label. Another measures its frame.
+- A third game spends every slip, and also compares the choice, the in-tray's counts, the odds of
+  growing and the fine print. That slips survive a reload, and that old saves open, are examples.
+- When a clerk expedites is compared with the model, through generated games.
 - test/highlight.py reads pictures of file 3, day 10, on each shape of desk. The circle's cards, and
   no others, must have a frame with a contrast of 3 to 1 against the blotter.
 - Runs of clicks on Draw are compared with the model through the first 16 days of nine files.
@@ -167,7 +185,8 @@ the desk. Keep it separate from the real rules.
 - Examples cover the deck's contents, the points in the table above, which free seat a card gets,
   and which file each button opens.
 - They also cover the other clerks, the ranks, the advice, the certificate, the browser's storage,
-  two tabs at once, the keys (held or not), quick taps, and fitting a phone either way up.
+  two tabs at once, the keys (held or not), quick taps, double clicks, what closes the choice, and
+  fitting a phone either way up.
 
 The sounds are run by a test, but nobody has listened to them. The animations have been seen only
 as still pictures.
@@ -186,14 +205,18 @@ Tabs share one game. If a tab has missed another's save, its next move only brin
 |------------------|---------------------------------------------------------------|
 | rules/           | The game and its claims, with no vars or views                |
 | words/           | The advice, the fine print and the certificate's wording      |
-| session.stet     | The saved game and the picked cards                           |
+| session.stet     | The saved game, the picked cards and the open choice          |
 | effects.stet     | What's seen and heard for a moment after a move               |
 | app.stet, views/ | The page, with each view's styles beside it                   |
 
 A save is a file number and a list of moves, so a change to the deck or the shuffle changes what
-saved games and records mean. A test pins one file's whole order.
+saved games and records mean. A test pins one file's whole order. An expedite is saved by its
+permit's name. A page from before there were slips takes that for a damaged game, and keeps the
+scores.
 
 The page uses Stet's look, icons, dialog, toasts, tooltips, shortcuts and data table. It leaves out
 extra/undo, because Take back only has to drop the last saved move, and so works after a reload.
 The four standings are an ordered list and not a data table, since they have no headings and only
-one order.
+one order. The choice isn't a dialog, a menu or a popover. A dialog would shut off the desk and the
+keys, and a menu would take D and S for its typeahead. All three float, and on a phone the only room
+that hides no card is where the moves are.
