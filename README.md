@@ -18,7 +18,9 @@ These must always hold:
 - An expedite brings forward just one card, the first that grants the chosen permit. No card is
   lost, doubled or otherwise moved.
 - A player always holds from zero to two slips, and can't gain any by taking back or reloading.
-- The choice of permits gives away nothing about the in-tray's order.
+- The choice of permits gives away nothing about the in-tray's order, and nor do its tags.
+- Looking at a permit changes nothing: not the game, the picks or the save.
+- Every card that a permit tags is in the lit circle once that permit is expedited.
 
 In detail:
 
@@ -95,6 +97,17 @@ Express slips:
   than the lit circle, the clerk expedites it.
 - A game that was saved before there were slips has those that its stamps would have earned. Its
   clerks use theirs, which can change a finished game's rank.
+
+"Would be in" tags:
+
+- While the mouse is over a permit in the choice, or the keyboard's focus is on it, each waiting
+  card that's sure to be in the lit circle after that expedite has a tag, whether or not it's lit
+  now. A card on its last day never has one, and a permit with no cards left tags nothing.
+- "Sure" means whichever of the permit's remaining cards comes. So a card with no tag may still end
+  up in the circle. Tagging by the card that would really come would give away the in-tray's order.
+- The mouse wins over the focus, even on a permit with no cards left. A finger isn't a mouse: a tap
+  expedites at once, as a click does. The tags go when the choice closes, whatever closes it.
+- A tag covers neither the card's permit, its needs, its days nor its "Picked" label.
 
 ## What's proved, and what's tested
 
