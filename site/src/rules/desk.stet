@@ -55,14 +55,14 @@ pub fn Desk.receive(edit self, card: Card) {
   @papers = papers
 }
 
-// The size that the largest circle would have if this card came next.
-pub fn Desk.circle_size_with(self, card: Card) -> Int {
+// What the largest circle would be if this card came next.
+pub fn Desk.circle_with(self, card: Card) -> List<Paper> {
   proved require @has_room()
   proved require every paper in @papers { paper.card.id != card.id }
 
   var tomorrow = self
   tomorrow.receive(card)
-  circles.largest(tomorrow.papers).size
+  circles.largest(tomorrow.papers)
 }
 
 fn free_seat(papers: [Paper]) -> Seat {

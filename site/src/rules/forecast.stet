@@ -18,7 +18,7 @@ pub fn of(current: Game) -> Forecast? {
   today = current.circle().size
   var odds = Forecast { grows: 0, holds: 0, shrinks: 0, worst: today }
   for card in current.unseen() {
-    tomorrow = current.desk.circle_size_with(card)
+    tomorrow = current.desk.circle_with(card).size
     odds.worst = min(odds.worst, tomorrow)
     if tomorrow > today {
       odds.grows += 1

@@ -66,6 +66,20 @@ pub fn Model.sizes_after(self, permit: Permit) -> List<Int> {
   sizes.sorted()
 }
 
+// The waiting cards that no card that's left of this permit would leave out of the largest circle.
+pub fn Model.tagged_by(self, permit: Permit) -> List<Card> {
+  granting = @deal[@day..].filter(card => card.grant == permit)
+  var tagged: List<Card> = if granting.is_empty() { [] } else { @waiting }
+  for card in granting {
+    var tomorrow = Model { ..self, deal: @deal[..@day] + [card] }
+    if not tomorrow.expedite(permit) { return [] }
+    lit = tomorrow.largest()
+    tagged.retain(it => lit.has(it))
+  }
+
+  tagged
+}
+
 // Each of the four moves returns false if it isn't allowed.
 pub fn Model.play(edit self, move: Move) -> Bool {
   match move {

@@ -1,5 +1,6 @@
 // What a slip could bring. It uses only what a player could find out by counting cards.
 import ./cards { Card, Permit }
+import ./circles { Paper }
 import ./desk { Desk }
 import ./game { Game }
 
@@ -37,13 +38,13 @@ spec fn is_range(sizes: Sizes, permit: Permit, desk: Desk, unseen: [Card]) -> Bo
   require has_room_for(desk, unseen)
 
   (every card in unseen {
-    card.grant != permit or sizes.least <= desk.circle_size_with(card) <= sizes.greatest
+    card.grant != permit or sizes.least <= desk.circle_with(card).size <= sizes.greatest
   })
     and (any card in unseen {
-      card.grant == permit and desk.circle_size_with(card) == sizes.least
+      card.grant == permit and desk.circle_with(card).size == sizes.least
     })
     and any card in unseen {
-      card.grant == permit and desk.circle_size_with(card) == sizes.greatest
+      card.grant == permit and desk.circle_with(card).size == sizes.greatest
     }
 }
 
@@ -59,7 +60,7 @@ fn offer(permit: Permit, desk: Desk, unseen: [Card]) -> Offer {
   claim (result.sizes is not none) == any card in unseen { card.grant == permit }
   claim if result.sizes is some(sizes) { is_range(sizes, permit, desk, unseen) }
 
-  sizes = unseen.filter(card => card.grant == permit).map(card => desk.circle_size_with(card))
+  sizes = unseen.filter(card => card.grant == permit).map(card => desk.circle_with(card).size)
   if sizes.min() is some(least) and sizes.max() is some(greatest) {
     return Offer { permit, left: sizes.size, sizes: Sizes { least, greatest } }
   }
@@ -67,11 +68,23 @@ fn offer(permit: Permit, desk: Desk, unseen: [Card]) -> Offer {
   Offer { permit, left: 0, sizes: none }
 }
 
+// The waiting papers that would be in the circle whichever of the permit's cards came. Going by the
+// card that would really come would tell the player which that is.
+pub fn sure_to_be_in(current: Game, permit: Permit) -> List<Paper> {
+  if not current.can_expedite() { return [] }
+  arrivals = current.unseen().filter(card => card.grant == permit)
+  if arrivals.is_empty() { return [] }
+  outcomes = arrivals.map(card => current.desk.circle_with(card))
+  current.desk.papers.filter(
+    paper => outcomes.all(circle => circle.any(it => it.card == paper.card))
+  )
+}
+
 proof fn expedite_brings_an_unseen_card(current: Game, permit: Permit) {
   claim if current.allows(:expedite(permit)) {
     any card in current.unseen() {
       card.grant == permit
-        and current.desk.circle_size_with(card) == current.after(:expedite(permit)).circle().size
+        and current.desk.circle_with(card).size == current.after(:expedite(permit)).circle().size
     }
   }
 }
