@@ -35,6 +35,8 @@ pub fn open_choice(tab: BrowserTab) { tab.click(css("#expedite")) }
 
 pub fn choose(tab: BrowserTab, permit: Permit) { tab.click(css("[data-permit='{permit.name}']")) }
 
+pub fn point_at(tab: BrowserTab, permit: Permit) { tab.hover(css("[data-permit='{permit.name}']")) }
+
 pub fn expedite(tab: BrowserTab, permit: Permit) {
   open_choice(tab)
   choose(tab, permit)

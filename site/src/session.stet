@@ -1,5 +1,5 @@
-// The game that's being played, the cards that the player has picked out, and whether the choice
-// of a permit is open.
+// The game that's being played, the cards that the player has picked out, and the choice of a
+// permit.
 import locale
 import storage
 import ./effects
@@ -7,12 +7,16 @@ import ./rules/cards { FileNumber, Permit }
 import ./rules/career { Career, Request }
 import ./rules/clerks
 import ./rules/game { Move }
+import ./rules/offers
 
 const save_key = "permit-office"
 
+// The permits that the mouse and the focus are on. They're forgotten when the choice closes.
+data OpenChoice { pointed_at: Permit? = none, focused: Permit? = none }
+
 var first_file = todays_file()
 var picked_ids: List<Int> = []
-pub var is_choosing = false
+var choice: OpenChoice? = none
 
 live saved = storage.slot(save_key, Career(@first_file), on.outside_change: tidy())
 live saved_text = storage.slot(save_key, "", from_text: verbatim)
@@ -39,6 +43,10 @@ pub live picked = @current.desk.group(@picked_ids)
 
 // What the stamp would come down on.
 pub live proposed = if @picked.is_empty() { @circle } else { @picked }
+
+pub live is_choosing = @choice is not none
+live looked_at = if @choice is some(choice) { choice.pointed_at else choice.focused } else { none }
+pub live tagged = @looked_at.map(permit => offers.sure_to_be_in(@current, permit)) else []
 
 live rivals = clerks.rivals(@file)
 pub live standings = clerks.standings(@current, @rivals)
@@ -76,7 +84,7 @@ fn play(move: Move) {
   before = copy @current
   if not submit(:play(move)) { return }
   put_back()
-  @is_choosing = false
+  @choice = none
   effects.show(before, move)
   effects.make_sound(before, move, @current)
 }
@@ -84,7 +92,7 @@ fn play(move: Move) {
 // Forgets whatever belonged to the position that was on the desk before.
 fn tidy() {
   put_back()
-  @is_choosing = false
+  @choice = none
   effects.clear()
 }
 
@@ -95,11 +103,21 @@ pub fn draw_again() {
   if not @current.is_circle_expiring() { draw() }
 }
 
-pub fn open_choice() { @is_choosing = @current.can_expedite() }
+pub fn open_choice() {
+  if @choice is none and @current.can_expedite() { @choice = OpenChoice {} }
+}
 
 pub fn close_choice() {
-  @is_choosing = false
+  @choice = none
   Window.focus("expedite")
+}
+
+pub fn point_at(permit: Permit?) {
+  if edit @choice is some(choice) { choice.pointed_at = permit }
+}
+
+pub fn focus_on(permit: Permit?) {
+  if edit @choice is some(choice) { choice.focused = permit }
 }
 
 pub fn expedite(permit: Permit) { play(:expedite(permit)) }

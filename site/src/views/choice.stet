@@ -23,6 +23,10 @@ view PermitButton(offer: Offer) {
     data-permit={offer.permit.name}
     disabled={offer.sizes is none}
     on.click={session.expedite(offer.permit)}
+    on.pointerenter={if not event.touch { session.point_at(offer.permit) }}
+    on.pointerleave={if not event.touch { session.point_at(none) }}
+    on.focus={session.focus_on(offer.permit)}
+    on.blur={session.focus_on(none)}
   >
     <b style.background-color={emblem.color(offer.permit)}>
       <Emblem permit={offer.permit}/>

@@ -92,6 +92,22 @@
   font: 700 0.9em/1.1 var(--font-sans);
 }
 
+/* It's beside "Picked", above the print and over the tape, and isn't brass, lest it look lit. */
+.tag {
+  position: absolute;
+  top: -1.1em;
+  right: -0.8em;
+  z-index: 1;
+  padding: 0.1em 0.3em;
+  border: 1px solid var(--paper);
+  border-radius: 0.2em;
+  background: #3d4f7a;
+  color: white;
+  font: 700 0.9em/1.1 var(--font-sans);
+  white-space: nowrap;
+  pointer-events: none;
+}
+
 .shred {
   all: unset;
   position: absolute;

@@ -80,6 +80,7 @@ view WaitingCard(paper: Paper) {
   >
     <CardFace paper={paper} beside={papers}/>
   </button>
+  if session.tagged.has(paper) { <span class="tag">"Would be in"</span> }
   if session.current.is_jammed() {
     <button class="shred" aria-label="Shred {description}" on.click={session.shred(paper.card.id)}>
       <Icon name={icons.shredder}/>
