@@ -79,8 +79,7 @@
 
 .paper[aria-pressed="true"] { rotate: -4deg; --card-paper: #d5e9ff }
 
-.paper[aria-pressed="true"]::after {
-  content: "Picked";
+.picked {
   position: absolute;
   top: -0.9em;
   left: 1em;
@@ -95,15 +94,15 @@
 /* It's beside "Picked", above the print and over the tape, and isn't brass, lest it look lit. */
 .tag {
   position: absolute;
-  top: -1.1em;
+  top: -1.15em;
   right: -0.8em;
   z-index: 1;
-  padding: 0.1em 0.3em;
+  padding: 0 0.3em;
   border: 1px solid var(--paper);
   border-radius: 0.2em;
   background: #3d4f7a;
   color: white;
-  font: 700 0.9em/1.1 var(--font-sans);
+  font: 700 0.9em/1.05 Arial, sans-serif;  /* A wider font would reach "Picked". */
   white-space: nowrap;
   pointer-events: none;
 }

@@ -79,6 +79,7 @@ view WaitingCard(paper: Paper) {
     on.click={session.toggle_pick(paper.card.id)}
   >
     <CardFace paper={paper} beside={papers}/>
+    if session.picked.has(paper) { <span class="picked">"Picked"</span> }
   </button>
   if session.tagged.has(paper) { <span class="tag">"Would be in"</span> }
   if session.current.is_jammed() {

@@ -1,5 +1,5 @@
 // The "Would be in" tags, which the choice puts on the desk's cards.
-import test_tabs { BrowserTab, css, open_tab }
+import test_tabs { BrowserTab, css, open_tab, wait }
 import ../playing { choose, draw, open_on_day, pick, point_at, seats_with, stamp, text_of }
 
 with test_tabs
@@ -145,4 +145,75 @@ test "a new game takes away the tags" {
   tab.click("This file again")
   for key in ["d", "d", "d", "d", "d", "d", "d", "e"] { tab.press(key) }
   expect text_of(tab, "#day") == "7 of 48" and tab.is_visible(css(".choice")) and tagged(tab) == []
+}
+
+// Each tag is whole, in the window, and clear of the other tags and of every card's print.
+fn expect_tags_in_the_clear(tab: BrowserTab, count: Int, window_height: Int) {
+  wait(1s)
+  (tags, blotter) = (tab.bounding_boxes(css(".tag")), tab.bounding_box(css(".blotter")))
+  print = tab.bounding_boxes(css(".paper :is(.grant > *, .demand, .term > *, .picked)"))
+  expect tags.size == count and print.size >= 5 * count
+  expect blotter.y >= 0.0 and blotter.y + blotter.height <= F64(window_height)
+  for index, tag in tags {
+    expect tag.height >= 11.0
+    expect tag.x >= blotter.x and tag.x + tag.width <= blotter.x + blotter.width
+    expect tag.y >= blotter.y and tag.y + tag.height <= blotter.y + blotter.height
+    expect (print + tags[..index]).filter(other => other.overlaps(tag)) == []
+  }
+}
+
+test "the tags hide nothing, on a laptop or on a phone either way up, and the picks stay" {
+  set_time_limit(120s)
+  (width, height) = each((1280, 800), (375, 667), (667, 375))
+  tab = open_on_day(9)
+  tab.resize(width, height)
+  wait(2s)
+  pick(tab, 3)
+  for key in ["e", "tab", "tab", "tab", "tab"] { tab.press(key) }
+  expect tagged(tab) == all_eight and text_of(tab, "[data-seat='3'] .picked") == "Picked"
+  expect_tags_in_the_clear(tab, 8, height)
+  tab.press("escape")
+  expect seats_with(tab, "[aria-pressed='true']") == [3] and seats_with(tab, ".picked") == [3]
+}
+
+test "nor do they hide anything on a full desk, whether or not its cards are picked" {
+  set_time_limit(240s)
+  tab = open_by_key(13, file: 9)
+  for picks in [0, 9] {
+    for seat in 1..=picks { pick(tab, seat) }
+    expect tab.count(css(".picked")) == picks
+    for (width, height) in [(1280, 800), (375, 667), (667, 375)] {
+      tab.resize(width, height)
+      wait(2s)
+      point_at(tab, :noise)
+      expect_tags_in_the_clear(tab, 8, height)
+    }
+  }
+}
+
+test "a permit that opens under the mouse tags its cards" {
+  set_time_limit(120s)
+  tab = open_on_day(9)
+  tab.resize(375, 667)
+  wait(2s)
+  tab.press("e")
+  point_at(tab, :moat)
+  tab.press("escape")
+  wait(1s)
+  expect tagged(tab) == []
+  tab.press("e")
+
+  // Chromium finds what's under a still mouse as it paints, which a picture forces and a wait
+  // doesn't.
+  for _ in 0..3 { tab.screenshot("under-the-mouse") }
+  expect tab.count(css("[data-permit='moat']:hover")) == 1 and tagged(tab) == all_eight
+}
+
+test "a finger tags nothing, and its first tap expedites" {
+  set_time_limit(120s)
+  tab = open_by_key(9)
+  tab.finger_down(css("[data-permit='moat']"), 10.0, 10.0)
+  expect tagged(tab) == []
+  tab.finger_up()
+  expect text_of(tab, "#day, #slips, #stamp b") == "10 of 48 | 0 | Stamp 9" and tagged(tab) == []
 }
