@@ -82,6 +82,9 @@ pub view Handbook(on.close) {
       <li>
         "Before you choose, you see how many cards of each permit are left, and how large the circle would be. A range, such as 3 to 4, means that it depends on which card comes."
       </li>
+      <li>
+        "Point at a permit, or Tab to it, and “Would be in” tags each waiting card that's sure to be in the circle, whichever of that permit's cards comes."
+      </li>
       <li>"The other clerks get slips by the same rules."</li>
     </ul>
     <h3>"What a circle pays"</h3>

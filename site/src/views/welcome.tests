@@ -23,6 +23,7 @@ test "the notice mentions slips, and the handbook gives their rules and their ke
   expect tab.has_text(css(".notice"), "Expedite spends a scarce express slip")
   tab.click("How to play")
   expect tab.has_text(css(".handbook"), "5 or more cards earns another, unless you already hold 2.")
+  expect tab.has_text(css(".handbook"), "“Would be in” tags each waiting card that's sure to be in")
   tab.click("Keyboard shortcuts")
   expect tab.is_visible("Expedite a permit")
 }
