@@ -122,6 +122,20 @@ fn Sitting.check_choice(self) {
   expect @tab.texts(css(".permit span")) == printed
 }
 
+// Points at each permit in turn, with a card picked.
+fn Sitting.check_tags(self) {
+  (before, picked_seat) = (@tab.stored(:local, "permit-office"), @seat_of(@model.waiting[0]))
+  pick(@tab, picked_seat)
+  for permit in Permit.all {
+    playing.point_at(@tab, permit)
+    expect seats_with(@tab, ".tag") == @seats_of(@model.tagged_by(permit))
+  }
+
+  expect seats_with(@tab, "[aria-pressed='true']") == [picked_seat]
+  expect @tab.stored(:local, "permit-office") == before
+  @check_desk()
+}
+
 fn Sitting.check_sheets(self) {
   (newest, tray) = (@model.deal[@model.day - 1], @model.deal[@model.day..])
   expect text_of(@tab, ".memo small") == "Form {newest.id + 1}-B"
@@ -140,6 +154,7 @@ test "in a game that spends every slip, the choice and the sheets follow the car
     if sitting.model.can_expedite() and sitting.model.waiting.size >= 6 {
       playing.open_choice(sitting.tab)
       sitting.check_choice()
+      sitting.check_tags()
       last_permit = sitting.model.deal[47].grant
       playing.choose(sitting.tab, last_permit)
       expect sitting.model.expedite(last_permit)

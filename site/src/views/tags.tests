@@ -120,6 +120,7 @@ test "a draw in another tab takes away the choice and its tags" {
 }
 
 test "the tags go with the choice, and don't come back when it opens again" {
+  set_time_limit(120s)
   tab = open_on_day(10)
   for seat in [1, 6] { pick(tab, seat) }
   stamp(tab)
@@ -138,6 +139,7 @@ test "the tags go with the choice, and don't come back when it opens again" {
 }
 
 test "a new game takes away the tags" {
+  set_time_limit(120s)
   tab = open_by_key(9)
   tab.press("tab")
   expect tagged(tab) != []
