@@ -71,20 +71,43 @@ fn offer(permit: Permit, desk: Desk, unseen: [Card]) -> Offer {
 // The waiting papers that would be in the circle whichever of the permit's cards came. Going by the
 // card that would really come would tell the player which that is.
 pub fn sure_to_be_in(current: Game, permit: Permit) -> List<Paper> {
+  claim if current.allows(:expedite(permit)) {
+    result
+      == current.desk.papers.filter(paper => is_sure(paper, permit, current.desk, current.unseen()))
+  } else {
+    result.is_empty()
+  }
+
   if not current.can_expedite() { return [] }
   arrivals = current.unseen().filter(card => card.grant == permit)
   if arrivals.is_empty() { return [] }
+  prove current.in_tray().has(arrivals[0])
+  prove current.allows(:expedite(permit))
   outcomes = arrivals.map(card => current.desk.circle_with(card))
+  prove has_room_for(current.desk, current.unseen())
+  prove every paper in current.desk.papers {
+    outcomes.all(circle => circle.any(it => it.card == paper.card))
+      == is_sure(paper, permit, current.desk, current.unseen())
+  }
+
   current.desk.papers.filter(
     paper => outcomes.all(circle => circle.any(it => it.card == paper.card))
   )
+}
+
+spec fn is_sure(paper: Paper, permit: Permit, desk: Desk, unseen: [Card]) -> Bool {
+  require has_room_for(desk, unseen)
+
+  every card in unseen {
+    card.grant != permit or any later in desk.circle_with(card) { later.card == paper.card }
+  }
 }
 
 proof fn expedite_brings_an_unseen_card(current: Game, permit: Permit) {
   claim if current.allows(:expedite(permit)) {
     any card in current.unseen() {
       card.grant == permit
-        and current.desk.circle_with(card).size == current.after(:expedite(permit)).circle().size
+        and current.desk.circle_with(card) == current.after(:expedite(permit)).circle()
     }
   }
 }
@@ -99,11 +122,25 @@ pub proof fn keep_their_word(current: Game, chosen: Offer) {
   expedite_brings_an_unseen_card(current, chosen.permit)
 }
 
-// Two games that differ in the in-tray's order get the same offers.
+// Nobody spends a slip on a tagged card, and then finds it left out or expired.
+pub proof fn tags_keep_their_word(current: Game, permit: Permit) {
+  claim every paper in sure_to_be_in(current, permit) {
+    any later in current.after(:expedite(permit)).circle() { later.card == paper.card }
+  }
+
+  claim every paper in sure_to_be_in(current, permit) { not paper.is_on_last_day() }
+
+  expedite_brings_an_unseen_card(current, permit)
+}
+
+// Two games that differ in the in-tray's order get the same offers, and the same tags.
 pub proof fn give_nothing_away(first: Game, second: Game) {
   require first.desk == second.desk and first.slips == second.slips
   require is_permutation(first.in_tray(), second.in_tray())
   claim of(first) == of(second)
+  claim every permit: Permit {
+    sure_to_be_in(first, permit) == sure_to_be_in(second, permit)
+  }
 
   game.unseen_hides_the_order(first, second)
 }
