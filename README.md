@@ -51,7 +51,7 @@ In detail:
 **Draw** (D) until some cards meet all of each other's needs. They light up, and are tied together
 in red tape. **Stamp** them (S), or wait for a bigger circle and risk that a card expires. To stamp
 only part of the circle, click those cards first. **Expedite** (E) spends an express slip, to draw
-the permit that you choose.
+the permit that you choose. Point at a permit first, to see which cards would be in the circle.
 
 | Cards  | 2  | 3  | 4   | 5   | 6   | 7   | 8   | 9   |
 |--------|----|----|-----|-----|-----|-----|-----|-----|
@@ -143,7 +143,11 @@ Slips:
 - The choice has the eight permits in order, just when a slip can be spent. Each has the number of
   its cards that are left, and the least and the greatest circle that they would give. The circle
   that an expedite really leaves is in that range.
-- Two games with the same desk, slips and cards left get the same choice, whatever the cards' order.
+- Two games with the same desk, slips and cards left get the same choice and the same tags,
+  whatever the cards' order.
+- A permit tags just the waiting cards that each of its remaining cards would leave in the circle,
+  and none if it can't be expedited. A tagged card isn't on its last day, and is in the circle that
+  the expedite really leaves. Which permit is looked at, and drawing the tags, are only tested.
 
 The desk:
 
@@ -182,6 +186,10 @@ the desk. Keep it separate from the real rules.
   label. Another measures its frame.
 - A third game spends every slip, and also compares the choice, the in-tray's counts, the odds of
   growing and the fine print. That slips survive a reload, and that old saves open, are examples.
+- That game also points at every permit, compares the tags with the model, and checks that the
+  desk, the picks and the save stay as they were. Examples cover the mouse against the focus, a
+  finger, what takes the tags away, and that they overlap no card's print on each shape of desk.
+  That they lie over the red tape has only been seen in pictures.
 - When a clerk expedites is compared with the model, through generated games.
 - test/highlight.py reads pictures of file 3, day 10, on each shape of desk. The circle's cards, and
   no others, must have a frame with a contrast of 3 to 1 against the blotter.
@@ -232,4 +240,5 @@ extra/undo, because Take back only has to drop the last saved move, and so works
 The four standings are an ordered list and not a data table, since they have no headings and only
 one order. The choice isn't a dialog, a menu or a popover. A dialog would shut off the desk and the
 keys, and a menu would take D and S for its typeahead. All three float, and on a phone the only room
-that hides no card is where the moves are.
+that hides no card is where the moves are. The tags aren't tooltips or hover cards, which appear
+beside the element that's pointed at, and not on several others.
