@@ -113,8 +113,11 @@ Express slips:
 
 ### Proved
 
-These hold for the code in site/src/rules, in every game. They cover calls that don't panic, and
-`Game.play` and the replay of a save are proved never to.
+These hold in every game, for the rules in site/src/rules. They say nothing of code that stops with
+an error, but making a move and replaying a save are proved never to do that.
+
+The proofs stop at the rules. It's only tested that the page passes them the right cards, shows what
+they answer, and keeps the save in the browser. REVIEWS.md has cases where saving fails.
 
 Moves:
 
@@ -129,9 +132,9 @@ Moves:
   and no other move reorders the in-tray.
 - Only a draw or an expedite takes time, and only a stamp changes the score. A refused move changes
   nothing.
-- The check on a repeated click objects exactly when a card of the circle is on its last day. If it
-  doesn't object, a draw leaves every card of the circle on the desk. Telling a repeated click from
-  a fresh one, and making the check, are only tested.
+- The check on a repeated click on Draw stops it exactly when a card of the circle is on its last
+  day. Any draw that it lets through leaves every card of the circle on the desk. Telling a repeated
+  click from a fresh one, and making the check, are only tested.
 - The game is over exactly when no move is allowed, so a player is never stuck.
 - Two circles pay more together than apart, and a larger circle pays more for each card.
 
@@ -139,7 +142,7 @@ Slips:
 
 - A game starts with one, and always has from zero to two. A stamp adds one exactly when it has five
   or more cards and fewer than two are held. A draw or a shred leaves them alone.
-- The number said to be spent goes up by one with each expedite, and with nothing else.
+- The count of slips spent goes up by one with each expedite, and with nothing else.
 - The choice has the eight permits in order, just when a slip can be spent. Each has the number of
   its cards that are left, and the least and the greatest circle that they would give. The circle
   that an expedite really leaves is in that range.
@@ -152,9 +155,9 @@ Slips:
 The desk:
 
 - The game's circle is on the desk, meets all its own demands, and contains every other group that
-  does. Its ids name just its own cards.
-- The desk never holds more than nine cards, one that has expired, or two with the same id or seat.
-  A card stays in its seat, and its age is the number of draws since it was dealt.
+  does. Stamping the circle stamps just its cards.
+- The desk never holds more than nine cards, one that has expired, the same card twice, or two in
+  one seat. A card stays in its seat, and its age is the number of draws since it was dealt.
 - The permits that a group is said to lack are just those that it demands and doesn't grant.
 - The in-tray's list has just the cards that haven't been drawn, sorted so as to hide their order.
 - The numbers of cards waiting, stamped, expired and shredded add up to the number drawn.
@@ -167,15 +170,15 @@ Saved games:
   an expedite or a finish, never adds a slip, and never touches the records.
 - A file's first finish, or a better one, becomes its only record. Nothing else that a move does
   changes the records, and nor does opening a file.
-- A move, Take back or opening a file is refused if it was asked for in a position that's no longer
-  the saved one. That the page passes the position that it shows is only tested.
+- A move, Take back or opening a file is refused if the position on the screen isn't the saved one.
+  Only the comparison is proved, and not that the page gives it the screen's position and the latest
+  save. A tab whose own save has failed can miss another tab's, and play on unsaved (REVIEWS.md).
 - The best scores that are found in a damaged save are all kept, with a new game, unless two are for
   one file. Finding them, and saving them again, are only tested.
 
 ### Only tested
 
-The proofs stop at the rules. None covers session.stet or a view, so it's only tested that the page
-passes the right cards to the rules, and shows what they answer.
+No proof covers session.stet, a view, the advice or the other clerks.
 
 Several tests compare with rules/model.tests, a plain version of the game that tries every group on
 the desk. Keep it separate from the real rules.
