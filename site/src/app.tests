@@ -1,6 +1,6 @@
 import json
 import test_tabs { BrowserTab, css, open_tab, role, wait }
-import ./playing { draw, open_on_day, pick, seats_with, shred, stamp, text_of }
+import ./playing { best_scores, draw, open_on_day, pick, seats_with, shred, stamp, text_of }
 import ./rules/career { Career, Record }
 
 with test_tabs
@@ -144,13 +144,6 @@ test "scores that were salvaged while the browser's storage was full are saved o
   tab.reload()
   expect text_of(tab, "#day") == "3 of 48" and best_scores(tab) == "7 | 8 | 1,200"
   expect tab.stored(:local, "permit-office.unread") == damaged
-}
-
-fn best_scores(tab: BrowserTab) -> Text {
-  tab.click("New game")
-  listed = text_of(tab, "tbody td")
-  tab.click("Back to the desk")
-  listed
 }
 
 // How a tab comes across a save that it didn't write.

@@ -50,6 +50,13 @@ pub fn shred(tab: BrowserTab, seat: Int) { tab.click(css("[data-seat='{seat}'] .
 
 pub fn text_of(tab: BrowserTab, selector: Str) -> Text { tab.texts(css(selector)).join(" | ") }
 
+pub fn best_scores(tab: BrowserTab) -> Text {
+  tab.click("New game")
+  listed = text_of(tab, "tbody td")
+  tab.click("Back to the desk")
+  listed
+}
+
 // The seats that have something which matches the selector.
 pub fn seats_with(tab: BrowserTab, selector: Str) -> List<Int> {
   List
