@@ -1,6 +1,9 @@
 // Keeping the save, with other tabs, full storage and damage.
+import json
+import random
 import test_tabs { BrowserTab, css, open_tab }
 import ./playing { best_scores, draw, open_on_day, seats_with, shred, stamp, text_of }
+import ./rules/career { Career }
 
 with test_tabs
 
@@ -89,4 +92,53 @@ test "a move replaces a damaged save, even if it leads back to the game that was
   draw(tab)
   expect text_of(tab, "#day") == "1 of 48" and tab.stored(:local, "permit-office") == before
   expect tab.stored(:local, "permit-office.unread") == `{"file":0}`
+}
+
+fn day_shown(tab: BrowserTab) -> Int {
+  text_of(tab, "#day").cut(' ').0.to_int() else panic("the day is a number")
+}
+
+fn day_saved(tab: BrowserTab) -> Int? {
+  json.try_decode<Career>(try tab.stored(:local, "permit-office"))?.game().day
+}
+
+// If there's room, a press of Draw draws and saves, or catches up with a save that the tab missed.
+fn expect_draw_is_saved(tab: BrowserTab, may_be_behind: Bool) {
+  (shown, saved) = (day_shown(tab), day_saved(tab))
+  draw(tab)
+  if may_be_behind and day_saved(tab) == saved and day_shown(tab) == (saved else 0) { return }
+  expect day_shown(tab) == shown + 1 and day_saved(tab) == shown + 1
+
+  // It doesn't play over a save that it hasn't shown.
+  if may_be_behind and saved is some(day) { expect shown == day }
+}
+
+// A newer game, a damaged one or damaged scores, as they follow the file's number in a save.
+const outside_writes = [`,"moves":["draw"]}`, `,"moves":["dr?"]}`, `,"records":7}`]
+
+// Opening tabs is slow, so this takes a few long runs and not many short ones.
+test "whatever has happened to a tab or its save, it saves its moves once there's room" {
+  set_time_limit(240s)
+  var rng = random.new(each(1..=4)), may_be_behind = [false, false]
+  tabs = [open_on_day(0), open_tab("/")]
+  for step in 1..=60 {
+    side = rng.below(2)
+    (tab, before) = (tabs[side], tabs[side].stored(:local, "permit-office"))
+
+    // A tenth card could fill the desk.
+    is_nearly_full = tabs.any(it => day_shown(it) >= 9)
+    kind = if is_nearly_full { 0 } else { rng.below(12) }
+    match kind {
+      0..=2 => {
+        save = `{"file":` + "{step}{outside_writes[kind]}"
+        tab.store(:local, "permit-office", save, is_heard: is_nearly_full or rng.below(2) == 0)
+      }
+      3 => tab.reload()
+      4..=6 => draw_unsaved(tab)
+      else => expect_draw_is_saved(tab, may_be_behind[side])
+    }
+
+    if tab.stored(:local, "permit-office") != before { may_be_behind = [true, true] }
+    if kind >= 3 { may_be_behind[side] = false }
+  }
 }
