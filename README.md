@@ -13,6 +13,7 @@ pages are experimental, and this one has been tried only in Chromium.
 These must always hold:
 
 - A repeated click on Draw never expires a card of the lit circle.
+- A failed save never stops a tab from saving its later moves once there's room.
 - Damage to the game alone never costs a best score.
 - The cards of the largest group, and no others, are visibly lit.
 - An expedite brings forward just one card, the first that grants the chosen permit. No card is
@@ -32,6 +33,8 @@ In detail:
 - If the saved game can't be read but the best scores can, the page keeps the scores, starts today's
   file, and says that only the game was lost. If the scores can't be read, or have two records for
   one file, it says so and starts afresh. Either way, the old text is set aside.
+- A tab catches up with another's save by its next move at the latest, and drops its own unsaved
+  moves, with any score that they earned. If the save was only removed, it keeps them.
 - A finish is final. So if the picked cards are only part of the lit circle, and stamping them would
   end the game, the advice says so, and what the whole circle pays. The stamp is still allowed.
 - If the picked cards can't be stamped, the Stamp button says "Check your picks". The filing cabinet
@@ -117,7 +120,7 @@ These hold in every game, for the rules in site/src/rules. They say nothing of c
 an error, but making a move and replaying a save are proved never to do that.
 
 The proofs stop at the rules. It's only tested that the page passes them the right cards, shows what
-they answer, and keeps the save in the browser. REVIEWS.md has cases where saving fails.
+they answer, and keeps the save in the browser.
 
 Moves:
 
@@ -172,9 +175,12 @@ Saved games:
   changes the records, and nor does opening a file.
 - A move, Take back or opening a file is refused if the position on the screen isn't the saved one.
   Only the comparison is proved, and not that the page gives it the screen's position and the latest
-  save. A tab whose own save has failed can miss another tab's, and play on unsaved (REVIEWS.md).
+  save.
+- A tab that's given a changed save that can be read takes it whole, whether or not its own last
+  save failed. If the save hasn't changed, the tab keeps its unsaved moves.
 - The best scores that are found in a damaged save are all kept, with a new game, unless two are for
-  one file. Finding them, and saving them again, are only tested.
+  one file. So are those that the tab had failed to save. Finding them, and saving them again, are
+  only tested.
 
 ### Only tested
 
@@ -197,6 +203,9 @@ the desk. Keep it separate from the real rules.
 - test/highlight.py reads pictures of file 3, day 10, on each shape of desk. The circle's cards, and
   no others, must have a frame with a contrast of 3 to 1 against the blotter.
 - Runs of clicks on Draw are compared with the model through the first 16 days of nine files.
+- Two tabs take random steps, with full storage, reloads, damage and writes that they miss. Each
+  press of Draw with room has to be saved, or to catch up. test/surrogate.py has the built page
+  replace a save that isn't valid Unicode.
 - Generated damage to the game's part of a save must leave every best score in the next save.
 - The rules are compared with the model through generated games, and the odds of the next draw on
   day 8 of generated files. All that's proved of the odds is that they're given when a draw is

@@ -38,9 +38,9 @@ view Page() {
     <Header/>
     <div class="desk-area"><Desktop/></div>
     <div class="counter">
-      if session.is_save_unreadable {
+      if session.damage is some(damage) {
         <p class="alert warning" role="alert">
-          if session.are_scores_salvaged {
+          if damage == :game {
             "Your saved game couldn't be read, but your best scores were kept."
           } else {
             "Your saved game and best scores couldn't be read."

@@ -1,5 +1,6 @@
 // The game that's being played, the cards that the player has picked out, and the choice of a
 // permit.
+import json
 import locale
 import storage
 import ./effects
@@ -8,6 +9,7 @@ import ./rules/career { Career, Request }
 import ./rules/clerks
 import ./rules/game { Move }
 import ./rules/offers
+import ./rules/working_copy { WorkingCopy }
 
 const save_key = "permit-office"
 
@@ -18,26 +20,17 @@ var first_file = todays_file()
 var picked_ids: List<Int> = []
 var choice: OpenChoice? = none
 
-live saved = storage.slot(save_key, Career(@first_file), on.outside_change: tidy())
-live saved_text = storage.slot(save_key, "", from_text: verbatim)
+var working = WorkingCopy(Storage.get(:local, save_key), @first_file)
 
-live salvaged = if @saved.is_unreadable {
-  career.salvage(@saved_text.value, @first_file)
-} else {
-  none
-}
+// A slot whose save has failed takes in no other write, so this one is never read from.
+live writer = storage.slot(save_key, Career(@first_file))
+live other_tabs = storage.watch(save_key, on.outside_change: catch_up())
 
-// What was salvaged stands in for the save until a move replaces that. If storage is full, the
-// damaged text stays, and the slot has the game.
-live stand_in = if @saved.has_failed { none } else { @salvaged }
-live shown = @stand_in else @saved.value
-
-pub live is_save_unreadable = @saved.is_unreadable
-pub live are_scores_salvaged = @salvaged is not none
-pub live file = @shown.file
-pub live records = @shown.records
-pub live current = @shown.game()
-pub live can_take_back = @shown.can_take_back()
+pub live damage = @working.damage
+pub live file = @working.career.file
+pub live records = @working.career.records
+pub live current = @working.career.game()
+pub live can_take_back = @working.career.can_take_back()
 pub live circle = @current.circle()
 pub live picked = @current.desk.group(@picked_ids)
 
@@ -51,8 +44,6 @@ pub live tagged = @looked_at.map(permit => offers.sure_to_be_in(@current, permit
 live rivals = clerks.rivals(@file)
 pub live standings = clerks.standings(@current, @rivals)
 
-fn verbatim(text: Str) -> Text? { text }
-
 pub fn todays_file() -> FileNumber {
   career.file_of_the_day(locale.local_date(Clock.now()) else panic("the clock is out of range"))
 }
@@ -60,16 +51,29 @@ pub fn todays_file() -> FileNumber {
 // Five digits are few enough to tell to a friend.
 pub fn random_file() -> FileNumber { 1 + Random.below(99_999) }
 
+fn catch_up() {
+  before = copy @working.career
+  @working.catch_up(Storage.get(:local, save_key), @first_file, is_unsaved: @writer.has_failed)
+  if @working.career != before { tidy() }
+}
+
+fn save() {
+  // The slot won't replace damaged text that has half of a surrogate pair, or with the last value
+  // that it read.
+  if @working.damage is not none and Storage.set(:local, "{save_key}.unread", @working.stored) {
+    _ = Storage.set(:local, save_key, json.encode(@working.career))
+  }
+
+  @writer.set(@working.career)
+  catch_up()  // Otherwise the tab might later take its own save for another's.
+}
+
 // If this tab has fallen behind another, the request is refused, and the tab catches up.
 fn submit(request: Request) -> Bool {
   seen = copy @current
-
-  // Damage that this tab hasn't heard of would otherwise be overwritten, scores and all.
-  @saved.read_again()
-  @saved_text.read_again()
-  var fresh = copy @stand_in else return @saved.change(it => it.handle(request, seen))
-  if not fresh.handle(request, seen) { return false }
-  @saved.set(fresh)  // The slot sets the old text aside.
+  catch_up()
+  if not @working.handle(request, seen) { return false }
+  save()
   true
 }
 

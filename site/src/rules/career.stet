@@ -163,13 +163,27 @@ fn Career.keep_if_best(edit self, record: Record) {
   claim is_recorded(old @records, @records, record)
 
   // Playing a file again never costs anyone a record.
-  claim every earlier in old @records {
-    any kept in @records { kept.file == earlier.file and kept.score >= earlier.score }
-  }
+  claim @keeps(old @records)
 
   if @records.any(it => it.file == record.file and it.score >= record.score) { return }
   @records.retain(it => it.file != record.file)
   @records.push(record)
+}
+
+// It has each of these scores, or a better one for the same file.
+pub spec fn Career.keeps(self, records: [Record]) -> Bool {
+  every earlier in records {
+    any kept in @records { kept.file == earlier.file and kept.score >= earlier.score }
+  }
+}
+
+pub fn Career.with_best_of(self, records: [Record]) -> Career {
+  claim result.file == @file and result.moves == @moves
+  claim result.keeps(@records) and result.keeps(records)
+
+  var merged = self
+  for record in records { merged.keep_if_best(record) }
+  merged
 }
 
 // A draw or an expedite shows a card, so it's final. So is the move that ends the game.
