@@ -364,6 +364,25 @@ test "the game, and then the choice and every card, are in sight on a laptop and
   expect not tab.overflows_horizontally(css("[data-permit='ghost']"))
 }
 
+test "a short window shows every card and its tag, and opening the choice doesn't scroll it" {
+  set_time_limit(120s)
+  (width, height) = each((960, 540), (999, 520), (375, 553))
+  tab = open_on_day(0)
+  tab.resize(width, height)
+  for _ in 0..9 { tab.press("d") }
+  wait(2s)
+  expect tab.count(css(".paper")) == 8
+  expect_in_sight(tab, the_game, 8, width, height)
+  playing.open_choice(tab)
+  playing.point_at(tab, :moat)
+  expect_in_sight(tab, ".desk, .choice", 2, width, height)
+  expect_in_sight(tab, ".tag", 8, width, height)
+  playing.choose(tab, :moat)
+  wait(2s)
+  expect tab.count(css(".in-circle")) == 9
+  expect_in_sight(tab, the_game, 8, width, height)
+}
+
 test "the longest totals fit on a phone" {
   set_time_limit(120s)
   tab = playing.open_on_last_circle()
