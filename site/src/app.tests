@@ -1,4 +1,5 @@
 import json
+import random
 import test_tabs { BrowserTab, css, open_tab, role, wait }
 import ./playing { best_scores, draw, open_on_day, pick, seats_with, shred, stamp, text_of }
 import ./rules/career { Career, Record }
@@ -381,6 +382,64 @@ test "a short window shows every card and its tag, and opening the choice doesn'
   wait(2s)
   expect tab.count(css(".in-circle")) == 9
   expect_in_sight(tab, the_game, 8, width, height)
+}
+
+// The least windows that have to show the game, and others that are larger one way or both. Small
+// ones come up most, since that's where room runs out.
+fn promised_windows(seed: Int) -> List<(Int, Int)> {
+  var rng = random.new(seed), windows = List<(Int, Int)>()
+  for (width, height) in [(375, 553), (667, 375)] {
+    windows.push((width, height))
+    for _ in 0..12 {
+      wider = rng.below([1, 300, 600, 1600][rng.below(4)])
+      taller = rng.below([1, 150, 300, 700][rng.below(4)])
+      windows.push((width + wider, height + taller))
+    }
+  }
+
+  windows
+}
+
+// A card is at least this wide, so that its needs are in type of 9 pixels or more. A warning about
+// the save may take some of that.
+fn least_card_width(has_warning: Bool) -> F64 {
+  if has_warning { 80.0 } else { 92.0 }
+}
+
+test "any window that's large enough shows the whole game, and the choice hides no card" {
+  set_time_limit(240s)
+  (seed, is_touch, has_warning) =
+    each((1, false, false), (2, true, false), (3, false, true), (4, true, true))
+  tab = test_tabs.open_blank_tab()
+  if is_touch { tab.add_touch_screen() }
+  tab.set_reduced_motion(true)
+  tab.store(:local, "permit-office", `{"file":354}`)
+  tab.visit("/")
+  for _ in 0..8 { tab.press("d") }
+  if has_warning { tab.store(:local, "permit-office", "nonsense") }
+
+  // No advice is longer than this.
+  for seat in [3, 5, 7, 9] { pick(tab, seat) }
+  expect tab.has_text(css("#advice"), "without Dog, Fence, Hole, Castle, Ghost and Party.")
+
+  extra = if has_warning { 2 } else { 1 }
+  for (width, height) in promised_windows(seed) {
+    tab.resize(width, height)
+    wait(100ms)
+    expect_in_sight(tab, "{the_game}, header, .alert", 8 + extra, width, height)
+    desk = tab.bounding_box(css(".desk"))
+    expect tab.bounding_box(css("[data-seat='1']")).width >= least_card_width(has_warning)
+    tab.press("e")
+    expect_in_sight(
+      tab,
+      ".desk, #slips, .permit, .close, header, .alert",
+      11 + extra,
+      width,
+      height,
+    )
+    expect tab.bounding_box(css(".desk")) == desk
+    tab.press("escape")
+  }
 }
 
 test "the longest totals fit on a phone" {
