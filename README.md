@@ -39,15 +39,16 @@ In detail:
   end the game, the advice says so, and what the whole circle pays. The stamp is still allowed.
 - If the picked cards can't be stamped, the Stamp button says "Check your picks". The filing cabinet
   shows that file numbers run from 1 to 99999999.
-- A phone that's held sideways, at 844 by 390 or 667 by 375, shows the whole desk, the day, the
-  points, the slips, the advice, Draw, Expedite and Stamp together. The rest may need a scroll, and
-  so may the welcome and the certificate.
+- A window of at least 375 by 553, or at least 667 by 375, shows the whole desk, the day, the points,
+  the slips, the advice, Draw, Expedite and Stamp together. Opening the choice there doesn't scroll
+  the page or hide a card. The cards are over 90 pixels wide, or 80 beside a warning about the save.
 
 ## Limits
 
 - A browser that's killed may lose its latest moves, and a record with them.
 - While the browser's storage is full, a reload loses the unsaved moves, an expedite among them.
-- A screen of 320 by 568 needs a scroll.
+- A window that's smaller than the sizes above may need a scroll, and at 740 by 280 Stamp is cut
+  off. The sheets, the welcome and the certificate may need one in any window.
 
 ## How to play
 
@@ -92,9 +93,9 @@ Express slips:
   order. In every other way it's a draw, so it takes a day and can't be taken back.
 - The choice shows how many cards of each permit are left, and the least and the greatest circle
   that one of them would leave lit. No circle counts as 0. A permit with none left can't be chosen.
-- The choice hides no card. In a narrow window it takes the place of the advice and the three moves.
-  Tab goes through it, and Enter or Space chooses. Escape or its close button changes nothing, not
-  even the picks. Any move closes it, in any tab.
+- The choice covers no card. In a narrow or low window it takes the place of the advice and the
+  three moves. Tab goes through it, and Enter or Space chooses. Escape or its close button changes
+  nothing, not even the picks. Any move closes it, in any tab.
 - The clerks get slips too. One who is about to draw finds the permit whose least circle is the
   greatest, taking the earliest from Dog to Noise on a tie. If that's at least seven, and larger
   than the lit circle, the clerk expedites it.
@@ -202,6 +203,8 @@ the desk. Keep it separate from the real rules.
 - When a clerk expedites is compared with the model, through generated games.
 - test/highlight.py reads pictures of file 3, day 10, on each shape of desk. The circle's cards, and
   no others, must have a frame with a contrast of 3 to 1 against the blotter.
+- The game and the choice are measured in about 90 windows of the promised sizes, with the longest
+  advice, with a mouse and a touch screen, and with and without a warning about the save.
 - Runs of clicks on Draw are compared with the model through the first 16 days of nine files.
 - Two tabs take random steps, with full storage, reloads, damage and writes that they miss. Each
   press of Draw with room has to be saved, or to catch up. test/surrogate.py has the built page

@@ -12,7 +12,7 @@ import zlib
 
 # File 3, on day 10, on each shape of desk.
 LIT_SEATS = [1, 3, 5, 6, 7, 9]
-WINDOWS = [(1280, 800), (375, 667), (667, 375)]
+WINDOWS = [(1280, 800), (375, 667), (375, 553), (667, 375)]
 
 # WCAG asks this much of a mark that shows a control's state.
 LEAST_CONTRAST = 3.0
@@ -20,7 +20,7 @@ LEAST_CONTRAST = 3.0
 
 def photograph(width, height):
     """Returns the picture, and the boxes of the blotter and of the nine cards' faces."""
-    name = f"highlight-{width}"
+    name = f"highlight-{width}-{height}"
     steps = f"""tab = open_on_day(10); tab.resize({width}, {height}); wait(2s)
         tab.screenshot("{name}")
         tab.bounding_boxes(css(".blotter, .paper .face")).map(b => [b.x, b.y, b.width, b.height])"""

@@ -445,7 +445,7 @@ test "any window that's large enough shows the whole game, and the choice hides 
 test "the longest totals fit on a phone" {
   set_time_limit(120s)
   tab = playing.open_on_last_circle()
-  for (width, height) in [(375, 667), (667, 375)] {
+  for (width, height) in [(375, 667), (375, 553), (667, 375)] {
     tab.resize(width, height)
     wait(2s)
     expect_in_sight(tab, the_game, 8, width, height)

@@ -47,8 +47,8 @@ button:focus-visible { outline: 2px solid var(--brass) }
   .close:hover { background: #ffffff26 }
 }
 
-/* In a narrow window there's no room below the moves, so the choice takes their place. */
-@media (max-width: 999px) {
+/* In a small window there's no room below the moves, so the choice takes their place. */
+@media (max-width: 999px), (max-height: 519px) {
   .choice { grid-row: 1 / -1; grid-template: "permits close" / 1fr auto; gap: 0; padding: 3px 0 3px 3px }
   h2 { display: none }
   .close { height: 100% }
@@ -56,8 +56,16 @@ button:focus-visible { outline: 2px solid var(--brass) }
   .permit { height: 50px; font-size: min(0.78rem, 3.3vw) }
 }
 
-@media (min-width: 560px) and (max-width: 999px) and (max-height: 519px) {
+@media (max-width: 666px) and (min-height: 520px) and (max-height: 666px) {
+  .choice { padding-block: 2px }
+  .permits { gap: 2px }
+  .permit { height: 39px; padding-bottom: 0; font-size: min(0.72rem, 3.3vw) }
+}
+
+@media (min-width: 560px) and (max-height: 519px),
+  (min-width: 667px) and (max-width: 999px) and (max-height: 666px) {
   .choice { grid-template: "title close" auto "permits permits" 1fr / 1fr auto; padding: 0 3px 3px }
+  .choice { align-self: end; height: min(100%, 320px) }
   h2 { display: block; padding-inline-start: 3px; font-size: 0.8rem }
   .close { height: 32px }
   .permits { grid-template-columns: 1fr 1fr }

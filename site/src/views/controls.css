@@ -42,19 +42,24 @@ dd small { color: #cfc3a8; font-size: 0.55em; line-height: 1 }
 .move b { justify-self: start; font: 700 min(1.15rem, 4.8vw)/1.2 var(--font-heading) }
 .move small { grid-column: span 2; color: inherit; font-size: min(0.82rem, 3.6vw); line-height: 1.2 }
 
-@media (max-width: 999px) {
+@media (max-width: 999px), (max-height: 519px) {
   .totals { order: -1; padding-block: 2px }
+  .controls { padding-top: 4px }
+  #advice { font-size: min(0.95rem, 3.7vw) }
   .choosing > :is(#advice, .move) { display: none }
 }
 
-/* The moves stay within reach, unless they would hide much of the desk. */
-@media (max-width: 999px) and (min-height: 520px) {
-  .controls { position: sticky; bottom: 0; z-index: 5; padding: 4px 0 8px; background: var(--wall) }
-  .choosing { position: static }
+@media (max-width: 666px) and (min-height: 520px) and (max-height: 666px) {
+  .totals { padding-block: 0 }
+  dd { font-size: 1.1rem; line-height: 24px }
+  .controls { row-gap: 2px; padding-top: 0 }
+  #advice { min-height: 2.5em; font-size: min(0.875rem, 3.6vw); line-height: 1.25 }
+  .move { height: 46px }
 }
 
 /* Beside the low desk, the moves stay at the foot, so that longer advice doesn't shift them. */
-@media (min-width: 560px) and (max-width: 999px) and (max-height: 519px) {
+@media (min-width: 560px) and (max-height: 519px),
+  (min-width: 667px) and (max-width: 999px) and (max-height: 666px) {
   .totals { grid-area: totals; padding-inline: 8px }
   .totals div { flex-direction: column; gap: 0 }
   .totals div:nth-child(2) { align-items: center }

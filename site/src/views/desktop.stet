@@ -13,11 +13,15 @@ import ./welcome { Welcome }
 
 var shape = shape_for_window()
 
-// app.css and controls.css have the same query.
-const sideways_phone = "(min-width: 560px) and (max-width: 999px) and (max-height: 519px)"
+// app.css, controls.css and choice.css have the same queries.
+const low_window = "(min-width: 560px) and (max-height: 519px), "
+  + "(min-width: 667px) and (max-width: 999px) and (max-height: 666px)"
+
+const short_window = "(max-width: 666px) and (min-height: 520px) and (max-height: 666px)"
 
 fn shape_for_window() -> Shape {
-  if Window.matches_media(sideways_phone) { return :low }
+  if Window.matches_media(low_window) { return :low }
+  if Window.matches_media(short_window) { return :short }
   if Window.size().0 < 640 { :tall } else { :wide }
 }
 

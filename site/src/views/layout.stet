@@ -10,11 +10,13 @@ pub fn on_ring(index: Int, count: Int, radius: F64) -> Point {
   Point { x: (radius * angle.sin()).round(), y: (-radius * angle.cos()).round() }
 }
 
-// A phone gets the tall desk, or the low one if it's held sideways.
-pub table Shape | width: F64 | height: F64 {
-  wide          | 1000.0     | 770.0
-  tall          | 600.0      | 790.0
-  low           | 800.0      | 560.0
+// A phone gets the tall desk, the short one if that doesn't fit, or the low one if it's held
+// sideways. The short desk's middle is a little high, so that no two pins meet.
+pub table Shape | width: F64 | height: F64 | middle_y: F64 {
+  wide          | 1000.0     | 770.0       | 385.0
+  tall          | 600.0      | 790.0       | 395.0
+  short         | 600.0      | 714.0       | 320.0
+  low           | 800.0      | 560.0       | 280.0
 }
 
 pub const card_width = 172.0
@@ -34,17 +36,23 @@ const tall_seats = [
   (102, 146),
 ]
 
+const short_seats = [
+  (300, 97), (498, 97), (498, 273), (498, 449), (400, 625), (200, 625), (102, 449), (102, 273),
+  (102, 97),
+]
+
 const low_seats = [
   (400, 100), (620, 100), (698, 284), (698, 468), (499, 468), (301, 468), (102, 468), (102, 284),
   (180, 100),
 ]
 
-pub fn Shape.middle(self) -> Point { Point { x: @width / 2.0, y: @height / 2.0 } }
+pub fn Shape.middle(self) -> Point { Point { x: @width / 2.0, y: @middle_y } }
 
 pub fn Shape.seat(self, seat: Seat) -> Point {
   (x, y) = match self {
     :wide => wide_seats[seat]
     :tall => tall_seats[seat]
+    :short => short_seats[seat]
     :low => low_seats[seat]
   }
 

@@ -166,7 +166,7 @@ fn expect_tags_in_the_clear(tab: BrowserTab, count: Int, window_height: Int) {
 
 test "the tags hide nothing, on a laptop or on a phone either way up, and the picks stay" {
   set_time_limit(120s)
-  (width, height) = each((1280, 800), (375, 667), (667, 375))
+  (width, height) = each((1280, 800), (375, 667), (375, 553), (667, 375))
   tab = open_on_day(9)
   tab.resize(width, height)
   wait(2s)
@@ -184,7 +184,7 @@ test "nor do they hide anything on a full desk, whether or not its cards are pic
   for picks in [0, 9] {
     for seat in 1..=picks { pick(tab, seat) }
     expect tab.count(css(".picked")) == picks
-    for (width, height) in [(1280, 800), (375, 667), (667, 375)] {
+    for (width, height) in [(1280, 800), (375, 667), (375, 553), (667, 375)] {
       tab.resize(width, height)
       wait(2s)
       point_at(tab, :noise)
