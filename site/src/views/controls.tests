@@ -100,6 +100,12 @@ test "quick taps on Draw stop at a circle's last day, and go on after a pause" {
   expect text_of(tab, "#day") == "14 of 48"
 }
 
+test "the advice gives the least and the most that the next card could make the circle pay" {
+  (file, day, points) = each((415, 15, "170 to 750"), (3, 7, "100 to 170"), (2, 7, "260"))
+  expect text_of(open_on_day(day, file: file), "#advice")
+    == "The circle is safe for another day. The next card could make it {points} points."
+}
+
 test "the advice warns that stamping part of the last circle ends the game, which it then does" {
   set_time_limit(120s)
   tab = open_on_last_circle()
