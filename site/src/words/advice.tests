@@ -26,6 +26,10 @@ fn sizes_tomorrow(current: Game, file: FileNumber) -> List<Int> {
     .map(card => Int(circles.largest(staying + [Paper { card, seat: 0 }]).size))
 }
 
+fn figures_in(said: Str) -> List<Int> {
+  said.replace(".", "").split(' ').list().filter_map(word => word.to_int())
+}
+
 test "all through a game, the advice agrees with what the cards left would do" (file: FileNumber) {
   set_time_limit(120s)
   var current = Game(cards.shuffled(file))
@@ -38,7 +42,19 @@ test "all through a game, the advice agrees with what the cards left would do" (
       expect said.contains("is safe") == (worst >= today)
       expect said.contains("collapse") == (worst == 0)
       expect said.contains("shrink to {worst}") == (0 < worst < today)
-      expect said.contains("{payout(today + 1)} points") == (worst >= today and best > today)
+
+      // Each figure is what some card would bring, and those of a safe circle span all its gains.
+      gains = sizes.filter(size => size > today).map(size => model.points(size))
+      expect figures_in(said)
+        == if worst < today {
+          if worst == 0 { [] } else { [worst] }
+        } else if gains.is_empty() {
+          []
+        } else if gains[0] == model.points(best) {
+          [gains[0]]
+        } else {
+          [gains[0], model.points(best)]
+        }
     }
 
     expect current.play(:draw)
