@@ -20,6 +20,8 @@ These must always hold:
   lost, doubled or otherwise moved.
 - A player always holds from zero to two slips, and can't gain any by taking back or reloading.
 - The choice of permits gives away nothing about the in-tray's order, and nor do its tags.
+- Each figure in the advice on waiting is one that a remaining card would really bring, and it gives
+  away nothing about the in-tray's order.
 - Looking at a permit changes nothing: not the game, the picks or the save.
 - Every card that a permit tags is in the lit circle once that permit is expedited.
 
@@ -35,6 +37,8 @@ In detail:
   one file, it says so and starts afresh. Either way, the old text is set aside.
 - A tab catches up with another's save by its next move at the latest, and drops its own unsaved
   moves, with any score that they earned. If the save was only removed, it keeps them.
+- When the circle is safe and can grow, the advice gives the least and the most that it would pay,
+  over the remaining cards that would grow it. If those are equal, it gives one figure.
 - A finish is final. So if the picked cards are only part of the lit circle, and stamping them would
   end the game, the advice says so, and what the whole circle pays. The stamp is still allowed.
 - If the picked cards can't be stamped, the Stamp button says "Check your picks". The filing cabinet
@@ -156,6 +160,15 @@ Slips:
   and none if it can't be expedited. A tagged card isn't on its last day, and is in the circle that
   the expedite really leaves. Which permit is looked at, and drawing the tags, are only tested.
 
+The figures for the advice on waiting:
+
+- The least and the most points are each what some remaining card would make the circle pay, by
+  growing it. Every card that grows it pays within them, as does the real next draw if it grows it.
+  There are none just when no draw can grow it.
+- The size that the circle could shrink to is the least that a remaining card would leave.
+- These are the same for two games with the same desk and cards left, whatever the cards' order.
+  Choosing the sentence, and putting the figures in it, are only tested.
+
 The desk:
 
 - The game's circle is on the desk, meets all its own demands, and contains every other group that
@@ -185,7 +198,7 @@ Saved games:
 
 ### Only tested
 
-No proof covers session.stet, a view, the advice or the other clerks.
+No proof covers session.stet, a view, the wording of the advice or the other clerks.
 
 Several tests compare with rules/model.tests, a plain version of the game that tries every group on
 the desk. Keep it separate from the real rules.
@@ -211,7 +224,7 @@ the desk. Keep it separate from the real rules.
   replace a save that isn't valid Unicode.
 - Generated damage to the game's part of a save must leave every best score in the next save.
 - The rules are compared with the model through generated games, and the odds of the next draw on
-  day 8 of generated files. All that's proved of the odds is that they're given when a draw is
+  day 8 of generated files. Of the odds' counts, it's only proved that they're given when a draw is
   allowed, add up to the cards left, and have a smaller worst case just when they count a shrink.
 - The advice on waiting is compared with every card that could come next, through generated games.
   The warning about the last circle is compared with the model, for each circle on their last days.

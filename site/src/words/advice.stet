@@ -1,7 +1,7 @@
 // The sentence that tells the player where they stand.
 import ../rules/cards { Permit }
 import ../rules/circles { Paper, desk_size, payout }
-import ../rules/forecast { Forecast }
+import ../rules/forecast
 import ../rules/game { Game }
 
 pub fn about(current: Game, picked: [Paper]) -> Text {
@@ -28,20 +28,21 @@ pub fn about(current: Game, picked: [Paper]) -> Text {
     return "No circle yet. The desk lacks {listed(circles.missing(current.desk.papers))}."
   }
 
-  about_waiting(size, forecast.of(current) else panic("there's a card left, and room for it"))
+  about_waiting(current)
 }
 
-fn about_waiting(today: Int, odds: Forecast) -> Text {
+fn about_waiting(current: Game) -> Text {
+  odds = forecast.of(current) else panic("there's a card left, and room for it")
   if odds.shrinks > 0 {
     fate = if odds.worst == 0 { "collapse" } else { "shrink to {odds.worst}" }
     return "Part of the circle expires on the next draw, and it could {fate}."
   }
 
-  if odds.grows == 0 {
-    return "The circle is safe for another day, but the next card can't make it larger."
-  }
+  gain = forecast.gain(current)
+    else return "The circle is safe for another day, but the next card can't make it larger."
 
-  "The circle is safe for another day. One more card would make it {payout(today + 1)} points."
+  points = if gain.least == gain.most { "{gain.least}" } else { "{gain.least} to {gain.most}" }
+  "The circle is safe for another day. The next card could make it {points} points."
 }
 
 fn about_picked(current: Game, picked: [Paper]) -> Text {

@@ -4,7 +4,7 @@ import ../rules/samples { drawn, ids }
 
 test "the advice says what the next draw could do to the circle" {
   expect about(drawn("dog>fence/3 fence>dog noise>dog", 2), [])
-    == "The circle is safe for another day. One more card would make it 50 points."
+    == "The circle is safe for another day. The next card could make it 50 points."
   expect about(drawn("dog>fence/2 fence>dog hole>moat", 2), []).ends_with("could collapse.")
   expect about(drawn("dog>fence fence>dog noise>dog/1 hole>moat", 3), [])
     .ends_with("could shrink to 2.")
