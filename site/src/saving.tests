@@ -94,6 +94,65 @@ test "a move replaces a damaged save, even if it leads back to the game that was
   expect tab.stored(:local, "permit-office.unread") == `{"file":0}`
 }
 
+fn load_with(save: Str) -> BrowserTab {
+  tab = open_on_day(0)
+  tab.store(:local, "permit-office", save)
+  tab.reload()
+  tab
+}
+
+test "a save whose scores have a misspelled name is reported, and set aside" {
+  damaged = `{"file":3,"moves":["draw","draw","draw"],"recxrds":` + one_record + `}`
+  tab = load_with(damaged)
+  expect text_of(tab, ".alert").starts_with("Your saved game and best scores couldn't be read.")
+  expect text_of(tab, "#day") == "0 of 48" and tab.is_visible("File 20270301, to date")
+  draw(tab)
+  expect tab.stored(:local, "permit-office.unread") == damaged
+}
+
+test "a save that only leaves out its moves or its scores opens with no warning" {
+  (save, day) = each(
+    (`{"file":3,"moves":["draw","draw","draw"]}`, 3),
+    (`{"file":3,"records":` + one_record + `}`, 0),
+  )
+  tab = load_with(save)
+  expect day_shown(tab) == day and tab.is_visible("File 3, to date")
+  expect tab.count(css(".alert")) == 0
+}
+
+test "a game whose moves have a misspelled name, or break the rules, is reported and set aside" {
+  set_time_limit(120s)
+  moves = each(`"mxves":["draw","draw","draw"]`, `"moves":["draw",{"shred":5}]`)
+  damaged = `{"file":3,` + moves + `,"records":` + one_record + `}`
+  tab = load_with(damaged)
+  expect text_of(tab, ".alert")
+    .starts_with("Your saved game couldn't be read, but your best scores were kept.")
+  expect text_of(tab, "#day") == "0 of 48" and tab.is_visible("File 20270301, to date")
+  expect tab.is_disabled("Take back")
+  draw(tab)
+  tab.reload()
+  expect best_scores(tab) == "7 | 8 | 1,200"
+  expect tab.stored(:local, "permit-office.unread") == damaged
+}
+
+fn open_with_a_record() -> BrowserTab {
+  load_with(`{"file":3,"moves":["draw","draw","draw","draw"],"records":` + one_record + `}`)
+}
+
+test "a tab whose scores are damaged under it says that play goes on, and it does" {
+  set_time_limit(120s)
+  damaged = `{"file":3,"moves":["draw"],"records":[{"file":7,"scor":900,"largest_circle":9}]}`
+  tab = open_with_a_record()
+  tab.store(:local, "permit-office", damaged)
+  expect text_of(tab, ".alert")
+    == "Your saved game and best scores couldn't be read. Play goes on with this tab's game and scores, "
+      + "and this browser keeps a copy of the old save."
+  draw(tab)
+  expect text_of(tab, "#day") == "5 of 48"
+  tab.reload()
+  expect best_scores(tab) == "7 | 8 | 1,200"
+}
+
 fn day_shown(tab: BrowserTab) -> Int {
   text_of(tab, "#day").cut(' ').0.to_int() else panic("the day is a number")
 }
