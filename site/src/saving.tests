@@ -153,6 +153,18 @@ test "a tab whose scores are damaged under it says that play goes on, and it doe
   expect best_scores(tab) == "7 | 8 | 1,200"
 }
 
+test "the warning says that play starts afresh just when it does" {
+  set_time_limit(120s)
+  tab = open_with_a_record()
+  (is_heard, is_reloaded) = each((true, true), (true, false), (false, false))
+  tab.store(:local, "permit-office", each(damaged_game, "nonsense"), is_heard: is_heard)
+  if is_reloaded { tab.reload() }
+  if not is_heard { tab.press("u") }  // There's nothing to take back, but the tab looks.
+  (said, is_afresh) = (text_of(tab, ".alert"), day_shown(tab) == 0)
+  expect is_afresh or day_shown(tab) == 4
+  expect said.contains("afresh") == is_afresh and said.contains("goes on") == not is_afresh
+}
+
 fn day_shown(tab: BrowserTab) -> Int {
   text_of(tab, "#day").cut(' ').0.to_int() else panic("the day is a number")
 }
