@@ -14,7 +14,8 @@ These must always hold:
 
 - A repeated click on Draw never expires a card of the lit circle.
 - A failed save never stops a tab from saving its later moves once there's room.
-- Damage to the game alone never costs a best score.
+- Damage that makes a save's game or scores unreadable is always reported, and damage to the game
+  alone never costs a best score.
 - The cards of the largest group, and no others, are visibly lit.
 - An expedite brings forward just one card, the first that grants the chosen permit. No card is
   lost, doubled or otherwise moved.
@@ -34,7 +35,10 @@ In detail:
   half a second, a click or a tap does nothing to a control that has taken the first one's place.
 - If the saved game can't be read but the best scores can, the page keeps the scores, starts today's
   file, and says that only the game was lost. If the scores can't be read, or have two records for
-  one file, it says so and starts afresh. Either way, the old text is set aside.
+  one file, it says so and starts afresh, but a tab that's already open says that play goes on, with
+  its own game and scores. Either way, the old text is set aside.
+- A game can't be read if the rules refuse one of its moves. A save may leave out `moves` or
+  `records`, but if it then has a list under another name, that part counts as damaged.
 - A tab catches up with another's save by its next move at the latest, and drops its own unsaved
   moves, with any score that they earned. If the save was only removed, it keeps them.
 - When the circle is safe and can grow, the advice gives the least and the most that it would pay,
@@ -183,6 +187,10 @@ Saved games:
 
 - A shuffle keeps the same cards, and each date has a file number of its own.
 - A saved game's position is what its moves lead to, and its next move follows the rules above.
+- A tab never holds a game with a move that the rules refuse. So whenever Take back is allowed, it
+  changes the position.
+- A tab marks the save as damaged exactly when it can't be read, which includes any with a refused
+  move. Spotting a misspelled name, and showing the warning, are only tested.
 - Take back after a stamp or a shred restores just what was there before. It never undoes a draw,
   an expedite or a finish, never adds a slip, and never touches the records.
 - A file's first finish, or a better one, becomes its only record. Nothing else that a move does
@@ -223,6 +231,8 @@ the desk. Keep it separate from the real rules.
   press of Draw with room has to be saved, or to catch up. test/surrogate.py has the built page
   replace a save that isn't valid Unicode.
 - Generated damage to the game's part of a save must leave every best score in the next save.
+- One save is damaged at each character, and has each stretch cut out. No changed character may cost
+  a move or a score without a warning, and no cut may so cost a score that's still there.
 - The rules are compared with the model through generated games, and the odds of the next draw on
   day 8 of generated files. Of the odds' counts, it's only proved that they're given when a draw is
   allowed, add up to the cards left, and have a smaller worst case just when they count a shrink.
@@ -244,7 +254,8 @@ as still pictures.
 
 A save is checked as it's read. If it's damaged, or has two records for one file, the next move sets
 the old text aside in storage, under `permit-office.unread`. Only the latest such text is kept, and
-the page can't restore it. A saved move that can be read, but that the rules refuse, is skipped.
+the page can't restore it. Damage that leaves a sound save, such as a changed digit in a score,
+can't be noticed.
 
 Tabs share one game. If a tab has missed another's save, its next move only brings it up to date.
 

@@ -45,7 +45,12 @@ view Page() {
           } else {
             "Your saved game and best scores couldn't be read."
           }
-          " Playing starts afresh, and this browser keeps a copy of the old save."
+          if damage == :scores(is_playing_on: true) {
+            " Play goes on with this tab's game and scores,"
+          } else {
+            " Playing starts afresh,"
+          }
+          " and this browser keeps a copy of the old save."
         </p>
       }
       <Totals/>

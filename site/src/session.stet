@@ -23,7 +23,7 @@ var choice: OpenChoice? = none
 var working = WorkingCopy(Storage.get(:local, save_key), @first_file)
 
 // A slot whose save has failed takes in no other write, so this one is never read from.
-live writer = storage.slot(save_key, Career(@first_file))
+live writer = storage.slot(save_key, Career(@first_file), from_text: career.read_save)
 live other_tabs = storage.watch(save_key, on.outside_change: catch_up())
 
 pub live damage = @working.damage

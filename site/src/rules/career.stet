@@ -30,6 +30,37 @@ pub fn Career.new(file: FileNumber) -> Career {
   Career { file }
 }
 
+// Gives none if the save's game or its scores are damaged.
+pub fn read_save(save: Str) -> Career? {
+  claim if result is some(found) { json.try_decode<Career>(save) == found and found.is_lawful() }
+  claim if json.try_decode<Career>(save) is some(found) and found.is_lawful() {
+    (result is none) == (is_misnamed("moves", save) or is_misnamed("records", save))
+  }
+
+  found = try json.try_decode<Career>(save)
+  if is_misnamed("moves", save) or is_misnamed("records", save) { return none }
+  var replayed = Game(cards.shuffled(found.file)), is_lawful = true
+  spec start = replayed
+  for at, move in found.moves {
+    invariant replayed == replay(start, found.moves[..at])
+    invariant is_lawful == allows_each(start, found.moves[..at])
+
+    if not replayed.play(move) { is_lawful = false }
+  }
+
+  if is_lawful { found } else { none }
+}
+
+// A save may leave out either of its lists. But if it has one under a name that the page never
+// writes, then what's missing is taken to be there.
+fn is_misnamed(name: Str, save: Str) -> Bool {
+  parts = json.try_decode<Map<Text, json.RawJson>>(save) else return true
+  not parts.has(name)
+    and parts.any(
+      (other, value) => other is not "moves" | "records" and value.text().starts_with("[")
+    )
+}
+
 // A new game of this file, with the best scores from a save whose own game can't be read.
 pub fn salvage(save: Str, file: FileNumber) -> Career? {
   claim (result is none)
@@ -46,7 +77,7 @@ pub fn salvage(save: Str, file: FileNumber) -> Career? {
   Career { file, records }
 }
 
-data Scores { records: List<Record> = [] }
+data Scores { records: List<Record>? = none, moves: json.RawJson? = none }
 Scores is Json
 
 // The page writes the records last, so they can be read even if what's before them isn't JSON.
@@ -54,10 +85,16 @@ fn records_in(save: Str) -> List<Record>? {
   name = `"records"`
   if save.cut_last_text(name).1 is some(rest)
       and json.try_decode<Scores>("\{{name}{rest}") is some(scores) {
-    return scores.records
+    return scores.records else []
   }
 
-  json.try_decode<Scores>(save)?.records
+  scores = try json.try_decode<Scores>(save)
+  if scores.records is some(records) { return records }
+
+  // They were left out, unless there's a record elsewhere, or a list that can't be the moves.
+  is_lost =
+    save.contains("largest_circle") or (scores.moves is not none and is_misnamed("records", save))
+  if is_lost { none } else { [] }
 }
 
 // Everyone who plays on the same date gets the same file, such as 20270108.
@@ -73,6 +110,15 @@ pub fn file_of_the_day(date: time.Date) -> FileNumber {
 pub spec fn replay(start: Game, moves: [Move]) -> Game {
   last = moves.last() else return start
   replay(start, moves[..moves.size - 1]).after(last)
+}
+
+// The rules allow each of the moves, where it stands.
+pub spec fn Career.is_lawful(self) -> Bool { allows_each(Game(cards.shuffled(@file)), @moves) }
+
+spec fn allows_each(start: Game, moves: [Move]) -> Bool {
+  last = moves.last() else return true
+  earlier = moves[..moves.size - 1]
+  allows_each(start, earlier) and replay(start, earlier).allows(last)
 }
 
 pub fn Career.game(self) -> Game {
@@ -92,6 +138,9 @@ pub fn Career.handle(edit self, request: Request, seen: Game) -> Bool {
   // Nobody plays in, or abandons, a game that they haven't seen.
   claim if (old self).game() != seen { not result }
   claim result or identical(self, old self)
+
+  // So the page never saves a move that would make it call its own save damaged.
+  claim if (old self).is_lawful() { @is_lawful() }
   claim if (old self).game() == seen {
     match request {
       :play(move) => result == seen.allows(move) and identical(self, (old self).played(move))
@@ -116,6 +165,7 @@ fn Career.play(edit self, move: Move) -> Bool {
   claim result == (old self).game().allows(move)
   claim result or identical(self, old self)
   claim @file == old @file and @game() == (old self).game().after(move)
+  claim @is_lawful() == (old self).is_lawful()
 
   // Take back gives just what was there before, unless the move drew a card or was a finish.
   claim if result {
@@ -196,6 +246,9 @@ fn Career.take_back(edit self) -> Bool {
   claim result == (old self).can_take_back()
   claim @file == old @file and @records == old @records
   claim identical(self, old self) == not result
+
+  // If no saved move was refused, there's really something to undo.
+  claim if (old self).is_lawful() { @is_lawful() and result == (@game() != (old self).game()) }
 
   // Nobody gets to see a card and then unsee it, or to reopen a game that has been scored.
   claim @game().day == (old self).game().day

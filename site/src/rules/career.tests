@@ -31,6 +31,25 @@ test "scores are salvaged wherever they stand in a save, but only if they're who
   for save in ["", "nonsense", "[]", "null", `{"file":3,"mov`] { expect salvage(save, 5) is none }
 }
 
+test "a save may leave out a list or have an extra field, but not have a list by another name" {
+  record = `{"file":7,"score":900,"largest_circle":9}`
+  for rest in ["", `,"moves":[]`, `,"note":"x"`, `,"moves":[],"records":[],"tags":[1]`] {
+    expect read_save(`{"file":3` + rest + `}`) == Career { file: 3 }
+  }
+
+  for (rest, are_scores_lost) in [
+    (`"mxves":["draw"]`, false),
+    (`"mxves":[],"records":[]`, false),
+    (`"moves":["draw"],"recxrds":[]`, true),
+    (`"recxrds":[` + record + `]`, true),
+    (`"mxves":[],"recxrds":[` + record + `]`, true),
+    (`"moves":["draw",` + record + `]`, true),
+  ] {
+    save = `{"file":3,` + rest + `}`
+    expect read_save(save) is none and (salvage(save, 5) is none) == are_scores_lost
+  }
+}
+
 test "a move that's refused isn't saved" {
   var career = Career { file: 3 }
   expect career.play(:draw) and not career.play(:stamp([42]))
@@ -104,5 +123,5 @@ test "a whole game, with refused moves and Take back, agrees with the model" (
   largest_circle = model.stamped_sizes.max() else 0
   expect career.records == [Record { file, score: model.score(), largest_circle }]
   expect not career.can_take_back()
-  expect json.decode<Career>(json.encode(career)) == career
+  expect read_save(json.encode(career)) == career
 }

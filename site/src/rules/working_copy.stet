@@ -1,12 +1,12 @@
 // One tab's copy of the save. It's ahead of the stored text while storage is full, and behind it
 // once another tab has saved.
-import json
 import ./cards { FileNumber }
 import ./career { Career, Request }
 import ./game { Game }
 
-// The part of the stored text that can't be read. Without its scores, none of it is used.
-pub type Damage = game | scores
+// The part of the stored text that can't be read. Without its scores, none of it is used, and a tab
+// that was already open plays on.
+pub type Damage = game | scores(is_playing_on: Bool)
 
 pub type WorkingCopy {
   pub readonly career: Career,
@@ -14,11 +14,13 @@ pub type WorkingCopy {
   pub readonly damage: Damage? = none,
 }
   // Damage is always reported, and nothing else is.
-  claim (@damage is not none) == (@stored is some(text) and json.try_decode<Career>(text) is none)
+  claim (@damage is not none) == (@stored is some(text) and career.read_save(text) is none)
+  claim @career.is_lawful()
 
 pub fn WorkingCopy.new(stored: Text?, today: FileNumber) -> WorkingCopy {
   var opened = WorkingCopy { career: Career(today) }
   opened.catch_up(stored, today, is_unsaved: false)
+  if opened.damage is some(:scores(_)) { opened.damage = :scores(is_playing_on: false) }
   opened
 }
 
@@ -29,7 +31,7 @@ pub fn WorkingCopy.catch_up(edit self, stored: Text?, today: FileNumber, is_unsa
   // Unsaved moves stand until something else is stored, and a save that can be read always wins.
   claim if stored == old @stored { identical(self, old self) }
   claim if stored != old @stored and stored is some(text) and @damage is none {
-    json.try_decode<Career>(text) == @career
+    career.read_save(text) == @career
   }
 
   // Damage to the game alone costs no best score, whether it's in the text or still unsaved.
@@ -39,7 +41,7 @@ pub fn WorkingCopy.catch_up(edit self, stored: Text?, today: FileNumber, is_unsa
         and @career.keeps(salvaged.records)
         and (not is_unsaved or @career.keeps(old @career.records))
     } else {
-      @damage == :scores and @career == old @career
+      @damage == :scores(is_playing_on: true) and @career == old @career
     }
   }
 
@@ -52,13 +54,13 @@ pub fn WorkingCopy.catch_up(edit self, stored: Text?, today: FileNumber, is_unsa
     return
   }
 
-  if json.try_decode<Career>(text) is some(newer) {
+  if career.read_save(text) is some(newer) {
     @career = newer
   } else if career.salvage(text, today) is some(salvaged) {
     @career = if is_unsaved { salvaged.with_best_of(@career.records) } else { salvaged }
     @damage = :game
   } else {
-    @damage = :scores
+    @damage = :scores(is_playing_on: true)
   }
 }
 

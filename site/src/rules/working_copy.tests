@@ -1,3 +1,5 @@
+import json
+
 const game_part = `{"file":3,"moves":["draw","draw","draw","draw","draw","draw","draw","draw",`
   + `{"expedite":"castle"},"draw",{"shred":27},{"stamp":[2,9]},"draw"],`
 
@@ -33,12 +35,15 @@ test "one damaged character never costs a move or a score that the player isn't 
 
 test "whatever is cut out of a save, no score that's still in it is dropped without a word" {
   set_time_limit(120s)
+  records = WorkingCopy(whole, 5).career.records
   for from in 0..whole.size {
     for to in from..=whole.size {
       damaged = "{whole[..from]}{whole[to..]}"
       opened = WorkingCopy(damaged, 5)
       if opened.damage is none or opened.damage == :game {
-        expect opened.career.records.size == damaged.split_text("largest_circle").list().size - 1
+        for record in records {
+          expect opened.career.records.has(record) or not damaged.contains(json.encode(record))
+        }
       }
     }
   }
