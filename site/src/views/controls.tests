@@ -1,4 +1,4 @@
-import test_tabs { css, wait }
+import test_tabs { BrowserTab, css, wait }
 import ../playing {
   draw, draw_in_run, open_on_day, open_on_last_circle, pick, seats_with, shred, stamp, text_of,
 }
@@ -38,6 +38,26 @@ test "a double click stamps the picked cards, and not the circle that's left" {
   pick(tab, 6)
   tab.double_click(css("#stamp"))
   expect seats_with(tab, ".in-circle") == [3, 5, 7]
+}
+
+// Seats 1 and 6 pay 20, and the circle that's kept back pays 50.
+fn open_with_two_picked() -> BrowserTab {
+  tab = open_on_day(10)
+  for seat in [1, 6] { pick(tab, seat) }
+  tab
+}
+
+test "a double tap stamps the picked cards, and a later tap stamps the circle that's left" {
+  set_time_limit(120s)
+  tab = open_with_two_picked()
+  tab.tap(css("#stamp"))
+  wait(400ms)
+  tab.tap(css("#stamp"))
+  expect text_of(tab, "#score, #stamp b") == "20 | Stamp 3"
+  expect seats_with(tab, ".in-circle") == [3, 5, 7]
+  wait(1s)
+  tab.tap(css("#stamp"))
+  expect text_of(tab, "#score") == "70"
 }
 
 test "picked cards are put back by the link, or by a draw" {
