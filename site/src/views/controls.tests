@@ -60,6 +60,31 @@ test "a double tap stamps the picked cards, and a later tap stamps the circle th
   expect text_of(tab, "#score") == "70"
 }
 
+test "no run of taps on Stamp stamps twice, however long or quick it is" {
+  set_time_limit(120s)
+  tab = open_with_two_picked()
+  gap = each(50ms, 250ms, 480ms)
+  for _ in 0..5 {
+    tab.tap(css("#stamp"))
+    expect text_of(tab, "#score") == "20"
+    wait(gap)
+  }
+
+  wait(520ms - gap)
+  tab.tap(css("#stamp"))
+  expect text_of(tab, "#score") == "70"
+}
+
+test "the mouse or a key stamps at once, even during a run of taps" {
+  set_time_limit(120s)
+  tab = open_with_two_picked()
+  for _ in 0..2 { tab.tap(css("#stamp")) }
+  expect text_of(tab, "#score") == "20"
+  key = each("", "s", "enter")
+  if key == "" { stamp(tab) } else { tab.press_in(css("#stamp"), key) }
+  expect text_of(tab, "#score") == "70"
+}
+
 test "picked cards are put back by the link, or by a draw" {
   tab = open_on_day(7)
   pick(tab, 4)
