@@ -31,6 +31,7 @@ In detail:
 - The second and later clicks of a quick run on Draw do nothing while a card of the lit circle is on
   its last day. At any other time every click draws. A fresh click, or a key, draws even then.
   The browser says which clicks make a run. A tap within half a second of the last is in one too.
+- The second and later clicks or taps of such a run on Stamp always do nothing.
 - A double click on Expedite only opens the choice, and one on a permit makes just one move. For
   half a second, a click or a tap does nothing to a control that has taken the first one's place.
 - If the saved game can't be read but the best scores can, the page keeps the scores, starts today's

@@ -42,21 +42,23 @@ pub view Controls() {
 // A tap that comes this soon after another belongs to the same run.
 const quick_tap_ms = 500.0
 
+// Chromium counts a run of taps 1, 2, 3, 1, so a button has to time them as well.
+data Taps { last_ms: F64? = none, is_quick: Bool = false }
+
+// They're timed as the finger lifts, since Stet drops a click that closely follows one on the
+// choice.
+fn Taps.time(edit self, lift: PointerEvent) {
+  if not lift.touch { return }
+  @is_quick = @last_ms is some(last) and lift.time_stamp - last < quick_tap_ms
+  @last_ms = lift.time_stamp
+}
+
+fn Taps.is_repeat(self, click: PointerEvent) -> Bool {
+  click.click_count > 1 or (click.touch and @is_quick)
+}
+
 view DrawButton() {
-  var last_tap_ms: F64? = none
-  var is_quick_tap = false
-
-  // Chromium counts a run of taps 1, 2, 3, 1, so those have to be timed as well. They're timed as
-  // the finger lifts, since Stet drops a click that closely follows one on the choice.
-  fn time_tap(event: PointerEvent) {
-    @is_quick_tap = @last_tap_ms is some(last) and event.time_stamp - last < quick_tap_ms
-    @last_tap_ms = if event.touch { event.time_stamp } else { none }
-  }
-
-  fn draw(event: PointerEvent) {
-    is_repeat = event.click_count > 1 or (event.touch and @is_quick_tap)
-    if is_repeat { session.draw_again() } else { session.draw() }
-  }
+  var taps = Taps {}
 
   current = session.current
 
@@ -64,8 +66,8 @@ view DrawButton() {
     id="draw"
     class="move"
     disabled={not current.can_draw()}
-    on.pointerup={time_tap(event)}
-    on.click={draw(event)}
+    on.pointerup={@taps.time(event)}
+    on.click={if @taps.is_repeat(event) { session.draw_again() } else { session.draw() }}
   >
     <Icon name={icons.inbox}/>
     <b>"Draw"</b>
@@ -89,16 +91,20 @@ view ExpediteButton() {
   </button>
 }
 
-// After picked cards have been stamped, the rest of a double click would stamp what was kept back.
-fn stamp_once(event: PointerEvent) {
-  if event.click_count < 2 { session.stamp() }
-}
-
+// After picked cards have been stamped, the rest of a run would stamp what was kept back.
 view StampButton() {
+  var taps = Taps {}
+
   size = session.proposed.size
   is_ready = can_stamp(session.proposed)
 
-  <button id="stamp" class="move" disabled={not is_ready} on.click={stamp_once(event)}>
+  <button
+    id="stamp"
+    class="move"
+    disabled={not is_ready}
+    on.pointerup={@taps.time(event)}
+    on.click={if not @taps.is_repeat(event) { session.stamp() }}
+  >
     <Icon name={icons.stamp}/>
     <b>
       if is_ready { "Stamp {size}" } else { "Stamp" }
