@@ -19,7 +19,8 @@ These must always hold:
 - The cards of the largest group, and no others, are visibly lit.
 - An expedite brings forward just one card, the first that grants the chosen permit. No card is
   lost, doubled or otherwise moved.
-- A player always holds from zero to two slips, and can't gain any by taking back or reloading.
+- A player always holds from zero to two slips, and can't gain any by taking back, or by reloading a
+  game that has been saved.
 - The choice of permits gives away nothing about the in-tray's order, and nor do its tags.
 - Each figure in the advice on waiting is one that a remaining card would really bring, and it gives
   away nothing about the in-tray's order.
@@ -55,7 +56,14 @@ In detail:
 ## Limits
 
 - A browser that's killed may lose its latest moves, and a record with them.
-- While the browser's storage is full, a reload loses the unsaved moves, an expedite among them.
+- A save that failed is tried again only at the next move, or when a file is opened. Until then, a
+  reload loses the unsaved moves, even if there's room by now. That can lose a finish and its score,
+  or undo an expedite and return its slip after the card has been seen.
+- A card with no "Would be in" tag may still get into the circle.
+- What's said here about layout holds for the browser's usual font sizes. With a minimum size set
+  (12 at 375 by 667, or 16 at 1280 by 800), a tag covers some or all of "Picked". With a font size of
+  24, the choice runs off the right of a window of 1280 by 800.
+- The keys go by their Latin letters, so D doesn't draw on a Russian layout.
 - A window that's smaller than the sizes above may need a scroll, and at 740 by 280 Stamp is cut
   off. The sheets, the welcome and the certificate may need one in any window.
 
@@ -120,7 +128,8 @@ Express slips:
   up in the circle. Tagging by the card that would really come would give away the in-tray's order.
 - The mouse wins over the focus, even on a permit with no cards left. A finger isn't a mouse: a tap
   expedites at once, as a click does. The tags go when the choice closes, whatever closes it.
-- A tag covers neither the card's permit, its needs, its days nor its "Picked" label.
+- At the usual font sizes, a tag covers neither the card's permit, its needs, its days nor its
+  "Picked" label.
 
 ## What's proved, and what's tested
 
@@ -256,7 +265,8 @@ as still pictures.
 A save is checked as it's read. If it's damaged, or has two records for one file, the next move sets
 the old text aside in storage, under `permit-office.unread`. Only the latest such text is kept, and
 the page can't restore it. Damage that leaves a sound save, such as a changed digit in a score,
-can't be noticed.
+can't be noticed. An extra field is dropped at the next move, and Stet keeps the text that had it
+under `permit-office.replaced`.
 
 Tabs share one game. If a tab has missed another's save, its next move only brings it up to date.
 
@@ -277,6 +287,7 @@ scores.
 
 The page uses Stet's look, icons, dialog, toasts, tooltips, shortcuts and data table. It leaves out
 extra/undo, because Take back only has to drop the last saved move, and so works after a reload.
+It uses storage's slot only to write, since one whose save has failed ignores other tabs.
 The four standings are an ordered list and not a data table, since they have no headings and only
 one order. The choice isn't a dialog, a menu or a popover. A dialog would shut off the desk and the
 keys, and a menu would take D and S for its typeahead. All three float, and on a phone the only room
