@@ -94,8 +94,6 @@ pub proof fn gain_keeps_its_word(current: Game) {
 
   if current.can_draw() {
     spec next = current.in_tray()[0]
-    prove current.unseen().has(next)
-    prove current.desk.circle_with(next) == current.after(:draw).circle()
     prove would_pay(current, next) == if size > current.circle().size { payout(size) } else { none }
   }
 }
