@@ -199,8 +199,9 @@ Saved games:
 - A saved game's position is what its moves lead to, and its next move follows the rules above.
 - A tab never holds a game with a move that the rules refuse. So whenever Take back is allowed, it
   changes the position.
-- A tab marks the save as damaged exactly when it can't be read, which includes any with a refused
-  move. Spotting a misspelled name, and showing the warning, are only tested.
+- A tab marks a save that it didn't write as damaged exactly when that can't be read, as with a
+  refused move. Spotting a misspelled name, showing the warning, and that the page can read its own
+  saves are only tested.
 - Take back after a stamp or a shred restores just what was there before. It never undoes a draw,
   an expedite or a finish, never adds a slip, and never touches the records.
 - A file's first finish, or a better one, becomes its only record. Nothing else that a move does

@@ -65,7 +65,7 @@ fn save() {
   }
 
   @writer.set(@working.career)
-  catch_up()  // Otherwise the tab might later take its own save for another's.
+  @working.note_save(Storage.get(:local, save_key))
 }
 
 // If this tab has fallen behind another, the request is refused, and the tab catches up.

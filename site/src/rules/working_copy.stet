@@ -1,5 +1,6 @@
 // One tab's copy of the save. It's ahead of the stored text while storage is full, and behind it
 // once another tab has saved.
+import json
 import ./cards { FileNumber }
 import ./career { Career, Request }
 import ./game { Game }
@@ -11,10 +12,12 @@ pub type Damage = game | scores(is_playing_on: Bool)
 pub type WorkingCopy {
   pub readonly career: Career,
   pub readonly stored: Text? = none,  // What was in storage when the tab last looked.
+  is_own: Bool = false,               // The tab wrote that text itself.
   pub readonly damage: Damage? = none,
 }
   // Damage is always reported, and nothing else is.
-  claim (@damage is not none) == (@stored is some(text) and career.read_save(text) is none)
+  claim (@damage is not none)
+    == (not @is_own and @stored is some(text) and career.read_save(text) is none)
   claim @career.is_lawful()
 
 pub fn WorkingCopy.new(stored: Text?, today: FileNumber) -> WorkingCopy {
@@ -26,7 +29,7 @@ pub fn WorkingCopy.new(stored: Text?, today: FileNumber) -> WorkingCopy {
 
 // Takes in what's stored now. `is_unsaved` says that the tab's own last save failed.
 pub fn WorkingCopy.catch_up(edit self, stored: Text?, today: FileNumber, is_unsaved: Bool) {
-  claim @stored == stored
+  claim @stored == stored and (stored == old @stored or not @is_own)
 
   // Unsaved moves stand until something else is stored, and a save that can be read always wins.
   claim if stored == old @stored { identical(self, old self) }
@@ -47,6 +50,7 @@ pub fn WorkingCopy.catch_up(edit self, stored: Text?, today: FileNumber, is_unsa
 
   if stored == @stored { return }
   @stored = stored
+  @is_own = false
   @damage = none
   text = stored else {
     // Storage may have been cleared to make room for this very game.
@@ -62,6 +66,17 @@ pub fn WorkingCopy.catch_up(edit self, stored: Text?, today: FileNumber, is_unsa
   } else {
     @damage = :scores(is_playing_on: true)
   }
+}
+
+// If the tab's save went through, it needn't be read back, and won't be taken for another's.
+pub fn WorkingCopy.note_save(edit self, stored: Text?) {
+  claim @career == old @career
+  claim if stored == json.encode(@career) { @stored == stored } else { identical(self, old self) }
+
+  if stored != json.encode(@career) { return }
+  @stored = stored
+  @is_own = true
+  @damage = none
 }
 
 // Returns false if the request is refused.
