@@ -77,7 +77,7 @@ pub fn salvage(save: Str, file: FileNumber) -> Career? {
   Career { file, records }
 }
 
-data Scores { records: List<Record>? = none, moves: json.RawJson? = none }
+data Scores { records: List<Record>? = none }
 Scores is Json
 
 // The page writes the records last, so they can be read even if what's before them isn't JSON.
@@ -92,9 +92,8 @@ fn records_in(save: Str) -> List<Record>? {
   if scores.records is some(records) { return records }
 
   // They were left out, unless there's a record elsewhere, or a list that can't be the moves.
-  is_lost =
-    save.contains("largest_circle") or (scores.moves is not none and is_misnamed("records", save))
-  if is_lost { none } else { [] }
+  has_stray_list = is_misnamed("records", save) and not is_misnamed("moves", save)
+  if has_stray_list or save.contains("largest_circle") { none } else { [] }
 }
 
 // Everyone who plays on the same date gets the same file, such as 20270108.
