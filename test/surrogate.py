@@ -53,7 +53,7 @@ class Handler(http.server.SimpleHTTPRequestHandler):
         pass
 
 
-server = http.server.ThreadingHTTPServer(("127.0.0.1", int(os.environ["PORT"])), Handler)
+server = http.server.ThreadingHTTPServer(("127.0.0.1", 0), Handler)
 threading.Thread(target=server.serve_forever, daemon=True).start()
 
 chromium = os.environ.get("CHROME_PATH") or shutil.which("chromium") or sys.exit("No Chromium.")
@@ -61,7 +61,7 @@ with tempfile.TemporaryDirectory(ignore_cleanup_errors=True) as profile:
     flags = ["--headless", "--remote-debugging-port=0", f"--user-data-dir={profile}"]
     if os.environ.get("STET_NO_BROWSER_SANDBOX"):
         flags.append("--no-sandbox")
-    command = [chromium, *flags, os.environ["URL"] + "/driver"]
+    command = [chromium, *flags, f"http://127.0.0.1:{server.server_port}/driver"]
     browser = subprocess.Popen(command, stderr=subprocess.DEVNULL, start_new_session=True)
     try:
         assert is_posted.wait(120), "The page didn't draw a card."
