@@ -135,6 +135,14 @@ test "a game whose moves have a misspelled name, or break the rules, is reported
   expect tab.stored(:local, "permit-office.unread") == damaged
 }
 
+test "the welcome fits the width of the smallest desk, which is the one under a warning" {
+  set_time_limit(120s)
+  tab = load_with(damaged_game)
+  tab.resize(375, 553)
+  test_tabs.wait(1s)
+  expect not tab.overflows_horizontally(css(".notice"))
+}
+
 fn open_with_a_record() -> BrowserTab {
   load_with(`{"file":3,"moves":["draw","draw","draw","draw"],"records":` + one_record + `}`)
 }

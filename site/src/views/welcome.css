@@ -1,4 +1,4 @@
-.example { display: flex; align-items: center; font-size: 0.8em }
+.example { display: flex; align-items: center; font-size: min(0.8em, 3.3cqw) }
 .example > svg { width: 5.5em }
 
 .example > div {
