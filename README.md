@@ -49,9 +49,10 @@ In detail:
   end the game, the advice says so, and what the whole circle pays. The stamp is still allowed.
 - If the picked cards can't be stamped, the Stamp button says "Check your picks". The filing cabinet
   shows that file numbers run from 1 to 99999999.
-- A window of at least 375 by 553, or at least 667 by 375, shows the whole desk, the day, the points,
-  the slips, the advice, Draw, Expedite and Stamp together. Opening the choice there doesn't scroll
-  the page or hide a card. The cards are over 90 pixels wide, or 80 beside a warning about the save.
+- A window of at least 375 by 553, or at least 667 by 375, shows the whole desk, the day, the
+  points, the slips, the advice, Draw, Expedite and Stamp together. Opening the choice there doesn't
+  scroll the page or hide a card. The cards are over 90 pixels wide, or 80 while there's a warning
+  about the save.
 
 ## Limits
 
@@ -61,8 +62,8 @@ In detail:
   or undo an expedite and return its slip after the card has been seen.
 - A card with no "Would be in" tag may still get into the circle.
 - What's said here about layout holds for the browser's usual font sizes. With a minimum size set
-  (12 at 375 by 667, or 16 at 1280 by 800), a tag covers some or all of "Picked". With a font size of
-  24, the choice runs off the right of a window of 1280 by 800.
+  (12 at 375 by 667, or 16 at 1280 by 800), a tag covers some or all of "Picked". With a font size
+  of 24, the choice runs off the right of a window of 1280 by 800.
 - The keys go by their Latin letters, so D doesn't draw on a Russian layout.
 - A window that's smaller than the sizes above may need a scroll, and at 740 by 280 Stamp is cut
   off. The sheets, the welcome and the certificate may need one in any window.
@@ -235,7 +236,7 @@ the desk. Keep it separate from the real rules.
 - When a clerk expedites is compared with the model, through generated games.
 - test/highlight.py reads pictures of file 3, day 10, on each shape of desk. The circle's cards, and
   no others, must have a frame with a contrast of 3 to 1 against the blotter.
-- The game and the choice are measured in about 90 windows of the promised sizes, with the longest
+- The game and the choice are measured in windows drawn from the promised sizes, with the longest
   advice, with a mouse and a touch screen, and with and without a warning about the save.
 - Runs of clicks on Draw are compared with the model through the first 16 days of nine files.
 - Two tabs take random steps, with full storage, reloads, damage and writes that they miss. Each

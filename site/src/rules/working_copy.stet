@@ -21,6 +21,9 @@ pub type WorkingCopy {
   claim @career.is_lawful()
 
 pub fn WorkingCopy.new(stored: Text?, today: FileNumber) -> WorkingCopy {
+  claim result.stored == stored and not result.is_own
+  claim if stored is some(text) and career.read_save(text) is some(found) { result.career == found }
+
   var opened = WorkingCopy { career: Career(today) }
   opened.catch_up(stored, today, is_unsaved: false)
   if opened.damage is some(:scores(_)) { opened.damage = :scores(is_playing_on: false) }
@@ -41,6 +44,7 @@ pub fn WorkingCopy.catch_up(edit self, stored: Text?, today: FileNumber, is_unsa
   claim if stored != old @stored and stored is some(text) and @damage is not none {
     if career.salvage(text, today) is some(salvaged) {
       @damage == :game
+        and @career.game() == salvaged.game()
         and @career.keeps(salvaged.records)
         and (not is_unsaved or @career.keeps(old @career.records))
     } else {
