@@ -1,7 +1,10 @@
 import json
 import random
 import test_tabs { BrowserTab, css, open_tab, role, wait }
-import ./playing { best_scores, draw, open_on_day, pick, seats_with, shred, stamp, text_of }
+import ./playing {
+  best_scores, draw, load_with, open_on_day, pick, record_as_listed, seats_with, shred, stamp,
+  store_save, stored_save, text_of, unread_save, with_record,
+}
 import ./rules/career { Career, Record }
 
 with test_tabs
@@ -39,25 +42,25 @@ test "two tabs take turns at one game, and a move in one drops the other's picks
 
 test "two tabs that both stamp one circle are paid for it once" {
   first = open_on_day(7)
-  before = first.stored(:local, "permit-office")
+  before = stored_save(first)
   stamp(first)
-  stamped = first.stored(:local, "permit-office")
+  stamped = stored_save(first)
 
   // The second tab still shows the circle, since it hasn't heard of the first one's stamp.
   second = open_tab("/")
-  second.store(:local, "permit-office", before)
-  second.store(:local, "permit-office", stamped, is_heard: false)
+  store_save(second, before)
+  store_save(second, stamped, is_heard: false)
   expect text_of(second, "#score, #stamp b") == "0 | Stamp 3"
   stamp(second)
   expect text_of(second, "#score, #stamp b") == "50 | Stamp"
-  expect second.stored(:local, "permit-office") == stamped
+  expect stored_save(second) == stamped
 }
 
 test "a tab that has fallen behind doesn't draw in a game that it isn't showing" {
   // In file 13, the tenth draw would expire a card.
-  newer = open_on_day(9, file: 13, browser: "other").stored(:local, "permit-office")
+  newer = stored_save(open_on_day(9, file: 13, browser: "other"))
   tab = open_on_day(2)
-  tab.store(:local, "permit-office", newer, is_heard: false)
+  store_save(tab, newer, is_heard: false)
   draw(tab)
   expect text_of(tab, "#day") == "9 of 48"
   expect seats_with(tab, ".paper .last-day") != []
@@ -66,11 +69,11 @@ test "a tab that has fallen behind doesn't draw in a game that it isn't showing"
 test "any move in a tab that has fallen behind just brings it up to date" {
   (ahead, behind) = (open_on_day(10, browser: "other"), open_on_day(6))
   shred(ahead, 2)
-  newer = ahead.stored(:local, "permit-office")
+  newer = stored_save(ahead)
   for seat in [3, 5] { pick(behind, seat) }
-  behind.store(:local, "permit-office", newer, is_heard: false)
+  store_save(behind, newer, is_heard: false)
   behind.press(each("d", "s", "u"))
-  expect behind.stored(:local, "permit-office") == newer
+  expect stored_save(behind) == newer
   expect text_of(behind, "#day, #score, #stamp b") == "10 of 48 | 0 | Stamp 6"
   behind.press("s")
   expect text_of(behind, "#score") == "260"
@@ -89,13 +92,7 @@ test "the game goes on while the browser's storage is full, and is saved once th
 }
 
 test "a damaged or forged save still gives a fair game" {
-  tab = open_tab("/")
-  tab.store(
-    :local,
-    "permit-office",
-    each("nonsense", `{"file":0}`, `{"file":3,"moves":[{"stamp":[0,7]}]}`),
-  )
-  tab.reload()
+  tab = load_with(each("nonsense", `{"file":0}`, `{"file":3,"moves":[{"stamp":[0,7]}]}`))
   draw(tab)
   expect text_of(tab, "#day, #score") == "1 of 48 | 0"
 }
@@ -104,47 +101,47 @@ test "a player whose best scores can't be read is told so" {
   tab = open_on_day(1)
   expect tab.count(css(".alert")) == 0
   damaged = `{"file":3,"moves":["draw"],"records":[{"file":7,"scor":900,"largest_circle":9}]}`
-  tab.store(:local, "permit-office", damaged)
+  store_save(tab, damaged)
   if each(true, false) { tab.reload() }
   expect text_of(tab, ".alert").starts_with("Your saved game and best scores couldn't be read.")
   draw(tab)
   expect tab.count(css(".alert")) == 0
-  expect tab.stored(:local, "permit-office.unread") == damaged
+  expect unread_save(tab) == damaged
 }
 
 test "a damaged game is replaced by today's file, and the best scores are kept" {
   set_time_limit(120s)
   game = each(`{"file":3,"moves":["draw","bogus"],`, `{"file":0,"moves":["draw"],`)
-  damaged = game + `"records":[{"file":7,"score":1200,"largest_circle":8}]}`
+  damaged = with_record(game)
   tab = open_on_day(1)
-  tab.store(:local, "permit-office", damaged)
+  store_save(tab, damaged)
   if each(true, false) { tab.reload() }
   expect text_of(tab, "#day") == "0 of 48" and tab.is_visible("File 20270301, to date")
   expect text_of(tab, ".alert")
     .starts_with("Your saved game couldn't be read, but your best scores were kept.")
-  expect best_scores(tab) == "7 | 8 | 1,200"
+  expect best_scores(tab) == record_as_listed
 
   draw(tab)
   expect tab.count(css(".alert")) == 0
   tab.reload()
   expect text_of(tab, "#day") == "1 of 48" and tab.is_visible("File 20270301, to date")
-  expect best_scores(tab) == "7 | 8 | 1,200"
-  expect tab.stored(:local, "permit-office.unread") == damaged
+  expect best_scores(tab) == record_as_listed
+  expect unread_save(tab) == damaged
 }
 
 test "scores that were salvaged while the browser's storage was full are saved once there's room" {
   set_time_limit(120s)
-  damaged = `{"file":0,"records":[{"file":7,"score":1200,"largest_circle":8}]}`
+  damaged = with_record(`{"file":0,`)
   tab = open_on_day(0)
-  tab.store(:local, "permit-office", damaged)
+  store_save(tab, damaged)
   tab.set_storage_full(true)
   for _ in 0..2 { draw(tab) }
   expect tab.has_text(css(".alert"), "your best scores were kept")
   tab.set_storage_full(false)
   draw(tab)
   tab.reload()
-  expect text_of(tab, "#day") == "3 of 48" and best_scores(tab) == "7 | 8 | 1,200"
-  expect tab.stored(:local, "permit-office.unread") == damaged
+  expect text_of(tab, "#day") == "3 of 48" and best_scores(tab) == record_as_listed
+  expect unread_save(tab) == damaged
 }
 
 // How a tab comes across a save that it didn't write.
@@ -153,21 +150,21 @@ type Discovery = on_reload | from_another_tab | at_its_next_move
 test "a tab that hasn't heard of damage keeps the scores, and doesn't play on in the lost game" {
   set_time_limit(120s)
   tab = open_on_day(2)
-  damaged = `{"file":3,"moves":[dra,"records":[{"file":7,"score":1200,"largest_circle":8}]}`
-  tab.store(:local, "permit-office", damaged, is_heard: false)
+  damaged = with_record(`{"file":3,"moves":[dra,`)
+  store_save(tab, damaged, is_heard: false)
   draw(tab)
   expect text_of(tab, "#day") == "0 of 48" and tab.has_text(css(".alert"), "scores were kept")
   draw(tab)
   tab.reload()
-  expect text_of(tab, "#day") == "1 of 48" and best_scores(tab) == "7 | 8 | 1,200"
+  expect text_of(tab, "#day") == "1 of 48" and best_scores(tab) == record_as_listed
 }
 
 test "a first draw that comes across damage is made, and saved with the scores" {
   tab = open_on_day(0, file: 20270301)
   records = `"records":[{"file":1,"score":0,"largest_circle":2}]}`
-  tab.store(:local, "permit-office", `a{"file":3,` + records, is_heard: false)
+  store_save(tab, `a{"file":3,` + records, is_heard: false)
   draw(tab)
-  expect tab.stored(:local, "permit-office") == `{"file":20270301,"moves":["draw"],` + records
+  expect stored_save(tab) == `{"file":20270301,"moves":["draw"],` + records
 }
 
 test "whatever happens to the game's part of a save, the next save has every best score" (
@@ -189,26 +186,22 @@ test "whatever happens to the game's part of a save, the next save has every bes
 
   // This tab is on day 0 of today's file, just where a damaged save would put it.
   tab = open_on_day(0, file: 20270301)
-  tab.store(:local, "permit-office", damaged, is_heard: discovery == :from_another_tab)
+  store_save(tab, damaged, is_heard: discovery == :from_another_tab)
   if discovery == :on_reload { tab.reload() }
   for _ in 0..2 { draw(tab) }
-  saved = json.decode<Career>(tab.stored(:local, "permit-office") else "")
+  saved = json.decode<Career>(stored_save(tab) else "")
   expect saved.records == records and saved.game().day > 0
-  if json.try_decode<Career>(damaged) is none {
-    expect tab.stored(:local, "permit-office.unread") == damaged
-  }
+  if json.try_decode<Career>(damaged) is none { expect unread_save(tab) == damaged }
 }
 
 test "a save with two records for one file is set aside, and not erased" {
   record = `{"file":7,"score":900,"largest_circle":9}`
   forged = `{"file":3,"records":[` + "{record},{record}" + `]}`
-  tab = open_on_day(0)
-  tab.store(:local, "permit-office", forged)
-  tab.reload()
+  tab = load_with(forged)
   expect text_of(tab, ".alert").starts_with("Your saved game and best scores couldn't be read.")
   draw(tab)
   expect text_of(tab, "#day, #score") == "1 of 48 | 0"
-  expect tab.stored(:local, "permit-office.unread") == forged
+  expect unread_save(tab) == forged
 }
 
 test "the game can be played from the keyboard, even once the focused button is disabled" {
@@ -413,10 +406,10 @@ test "any window that's large enough shows the whole game, and the choice hides 
   tab = test_tabs.open_blank_tab()
   if is_touch { tab.add_touch_screen() }
   tab.set_reduced_motion(true)
-  tab.store(:local, "permit-office", `{"file":354}`)
+  store_save(tab, `{"file":354}`)
   tab.visit("/")
   for _ in 0..8 { tab.press("d") }
-  if has_warning { tab.store(:local, "permit-office", "nonsense") }
+  if has_warning { store_save(tab, "nonsense") }
 
   // No advice is longer than this.
   for seat in [3, 5, 7, 9] { pick(tab, seat) }

@@ -14,12 +14,32 @@
 import test_tabs { BrowserTab, css, open_tab }
 import ./rules/cards { Permit }
 
+// It's written out here too, so that the tests fail if the page stops looking where the saves are.
+const save_key = "permit-office"
+
+pub fn stored_save(tab: BrowserTab) -> Text? { tab.stored(:local, save_key) }
+
+// The damaged text that was last set aside.
+pub fn unread_save(tab: BrowserTab) -> Text? { tab.stored(:local, "{save_key}.unread") }
+
+// Writes the save as another tab would, or removes it.
+pub fn store_save(tab: BrowserTab, save: Str?, is_heard: Bool = true) {
+  tab.store(:local, save_key, save, is_heard: is_heard)
+}
+
+pub fn load_with(save: Str) -> BrowserTab {
+  tab = open_on_day(0)
+  store_save(tab, save)
+  tab.reload()
+  tab
+}
+
 pub fn open_on_day(day: Int, file: Int = 3, browser: Str = "tab") -> BrowserTab {
   tab = open_tab("/", browser: browser)
-  tab.store(:local, "permit-office", `{"file":` + "{file}" + `}`)
+  store_save(tab, `{"file":` + "{file}" + `}`)
 
   // Sound would move every test to Chromium, which is slower.
-  tab.store(:local, "permit-office-muted", "true")
+  tab.store(:local, "{save_key}-muted", "true")
   for _ in 0..day { draw(tab) }
   tab
 }
@@ -48,6 +68,21 @@ pub fn pick(tab: BrowserTab, seat: Int) { tab.click(css("[data-seat='{seat}'] .p
 
 pub fn shred(tab: BrowserTab, seat: Int) { tab.click(css("[data-seat='{seat}'] .shred")) }
 
+// Plays to the end, and stamps each circle as soon as it's lit.
+pub fn finish_hastily(tab: BrowserTab) {
+  while tab.count(css(".certificate")) == 0 {
+    if tab.is_enabled(css("#stamp")) {
+      stamp(tab)
+    } else if tab.is_enabled(css("#draw")) {
+      draw(tab)
+    } else {
+      shred(tab, 1)
+    }
+  }
+
+  test_tabs.wait(2s)
+}
+
 pub fn text_of(tab: BrowserTab, selector: Str) -> Text { tab.texts(css(selector)).join(" | ") }
 
 pub fn best_scores(tab: BrowserTab) -> Text {
@@ -63,6 +98,15 @@ pub fn seats_with(tab: BrowserTab, selector: Str) -> List<Int> {
     .filled_by(9, index => index + 1)
     .filter(seat => tab.count(css("[data-seat='{seat}'] {selector}")) > 0)
 }
+
+// One best score, as it's saved and as `best_scores` gives it.
+pub const record_of_1200 = `{"file":7,"score":1200,"largest_circle":8}`
+pub const record_as_listed = "7 | 8 | 1,200"
+
+// Ends a save with that record. The game's part is all that comes before `"records"`.
+pub fn with_record(game_part: Str) -> Text { game_part + `"records":[` + record_of_1200 + "]}" }
+
+pub const damaged_game = with_record(`{"file":3,"moves":["dr?"],`)
 
 // The first 39 days of a game of file 15, which uses no slips.
 const up_to_day_39 =
@@ -84,6 +128,6 @@ const last_circle = up_to_day_39
 
 pub fn open_on_last_circle() -> BrowserTab {
   tab = open_on_day(0)
-  tab.store(:local, "permit-office", last_circle)
+  store_save(tab, last_circle)
   tab
 }

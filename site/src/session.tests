@@ -1,7 +1,7 @@
 // Whole games, played on the page and in the model side by side.
 import random
 import test_tabs { BrowserTab, css, in_row }
-import ./playing { open_on_day, pick, seats_with, text_of }
+import ./playing { open_on_day, pick, seats_with, stored_save, text_of }
 import ./rules/cards { Card, Permit }
 import ./rules/model { Model }
 
@@ -124,7 +124,7 @@ fn Sitting.check_choice(self) {
 
 // Points at each permit in turn, with a card picked.
 fn Sitting.check_tags(self) {
-  (before, picked_seat) = (@tab.stored(:local, "permit-office"), @seat_of(@model.waiting[0]))
+  (before, picked_seat) = (stored_save(@tab), @seat_of(@model.waiting[0]))
   pick(@tab, picked_seat)
   for permit in Permit.all {
     playing.point_at(@tab, permit)
@@ -132,7 +132,7 @@ fn Sitting.check_tags(self) {
   }
 
   expect seats_with(@tab, "[aria-pressed='true']") == [picked_seat]
-  expect @tab.stored(:local, "permit-office") == before
+  expect stored_save(@tab) == before
   @check_desk()
 }
 

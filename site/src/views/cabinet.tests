@@ -1,5 +1,5 @@
 import test_tabs { BrowserTab, css, open_blank_tab, wait }
-import ../playing { draw, open_on_day, pick, seats_with, text_of }
+import ../playing { draw, open_on_day, pick, seats_with, store_save, text_of }
 
 with test_tabs
 
@@ -24,7 +24,7 @@ test "a file can be opened by its number" {
 test "a tab that has fallen behind warns before it abandons the newer game" {
   set_time_limit(120s)
   tab = open_on_day(0)
-  tab.store(:local, "permit-office", `{"file":3,"moves":["draw","draw"]}`, is_heard: false)
+  store_save(tab, `{"file":3,"moves":["draw","draw"]}`, is_heard: false)
   open_by(tab, "This file again")
   expect tab.is_visible("Opening a file abandons your game, which is on day 2.")
   tab.click("This file again")
@@ -114,7 +114,6 @@ test "past scores are listed, best first" {
   tab.click("New game")
   expect tab.is_visible("Finish a file, and it will be kept here.")
   low = `{"file":20270108,"score":900,"largest_circle":9}`
-  high = `{"file":7,"score":1200,"largest_circle":8}`
-  tab.store(:local, "permit-office", `{"file":3,"records":[` + "{low},{high}" + `]}`)
+  store_save(tab, `{"file":3,"records":[` + "{low},{playing.record_of_1200}" + `]}`)
   expect tab.texts(css("tbody td")) == ["7", "8", "1,200", "20270108", "9", "900"]
 }

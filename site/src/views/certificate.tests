@@ -1,22 +1,12 @@
-import test_tabs { BrowserTab, css }
-import ../playing { draw, expedite, open_on_day, seats_with, shred, stamp, text_of }
+import test_tabs { css }
+import ../playing { expedite, finish_hastily, open_on_day, stamp, text_of }
 
 with test_tabs
-
-fn finish_hastily(tab: BrowserTab, days: Int) {
-  for _ in 0..days {
-    if seats_with(tab, ".shred").first() is some(seat) { shred(tab, seat) }
-    draw(tab)
-    if not tab.is_disabled(css("#stamp")) { stamp(tab) }
-  }
-
-  test_tabs.wait(2s)
-}
 
 test "a whole game ends in a certificate, and is kept as a record" {
   set_time_limit(240s)
   tab = open_on_day(0)
-  finish_hastily(tab, 48)
+  finish_hastily(tab)
   expect text_of(tab, ".you .seal") == "2 | 3 | 2 | 5 | 2 | 4 | 4"
   expect text_of(tab, ".certificate h2, .outcome")
     == "Acting Deputy Clerk | for coming third, with 480 points"
@@ -44,6 +34,6 @@ test "the certificate counts the slips that were spent, and not those that were 
   tab.click("Take back")
   stamp(tab)
   tab.reload()
-  finish_hastily(tab, 38)
+  finish_hastily(tab)
   expect text_of(tab, ".spent") == "1 express slip spent"
 }

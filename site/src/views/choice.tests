@@ -1,6 +1,7 @@
 import test_tabs { BrowserTab, css, open_tab, wait }
 import ../playing {
-  choose, draw, expedite, open_choice, open_on_day, pick, seats_with, stamp, text_of,
+  choose, draw, expedite, load_with, open_choice, open_on_day, pick, seats_with, stamp, store_save,
+  stored_save, text_of,
 }
 
 with test_tabs
@@ -13,7 +14,7 @@ test "the choice shows each permit's cards and circle, and closing it changes no
   tab = open_on_day(9)
   expect text_of(tab, "#slips") == "1" and seats_with(tab, ".in-circle") == [3, 5, 7]
   pick(tab, 3)
-  saved = tab.stored(:local, "permit-office")
+  saved = stored_save(tab)
   tab.press("e")
   expect text_of(tab, ".permit b") == "Dog | Fence | Hole | Moat | Castle | Ghost | Party | Noise"
   expect tab.texts(css(".permit .left")) == [5, 5, 5, 6, 5, 6, 5, 2].map(count => "{count} left")
@@ -23,7 +24,7 @@ test "the choice shows each permit's cards and circle, and closing it changes no
   expect not is_choosing(tab) and tab.is_focused(css("#expedite"))
   expect text_of(tab, "#day, #slips") == "9 of 48 | 1"
   expect seats_with(tab, "[aria-pressed='true']") == [3]
-  expect tab.stored(:local, "permit-office") == saved
+  expect stored_save(tab) == saved
 }
 
 test "an expedited card arrives as a drawn one would, and the others follow in their order" {
@@ -77,9 +78,7 @@ test "the top card costs a slip too, and a new game has a new slip" {
 
 test "a save from before there were slips has those that its stamps earned" {
   set_time_limit(120s)
-  tab = open_on_day(0)
-  tab.store(:local, "permit-office", playing.before_slips)
-  tab.reload()
+  tab = load_with(playing.before_slips)
   expect tab.is_visible("File 15, to date")
   expect text_of(tab, "#day, #slips, #score") == "39 of 48 | 2 | 970"
   open_choice(tab)
@@ -120,20 +119,20 @@ test "any move closes the choice, in this tab or another" {
 
 test "two tabs that both spend one slip get one card for it" {
   first = open_on_day(5)
-  before = first.stored(:local, "permit-office")
+  before = stored_save(first)
   second = open_tab("/")
   open_choice(second)
   expedite(first, :moat)
   expect not is_choosing(second) and text_of(second, "#day, #slips") == "6 of 48 | 0"
 
   // This time the second tab hasn't heard of it.
-  spent = first.stored(:local, "permit-office")
-  second.store(:local, "permit-office", before)
+  spent = stored_save(first)
+  store_save(second, before)
   open_choice(second)
-  second.store(:local, "permit-office", spent, is_heard: false)
+  store_save(second, spent, is_heard: false)
   choose(second, :dog)
   expect not is_choosing(second) and text_of(second, "#day, #slips") == "6 of 48 | 0"
-  expect second.stored(:local, "permit-office") == spent
+  expect stored_save(second) == spent
 }
 
 // It's Stet that drops the rest of a double click, once another control has taken the first's
@@ -158,7 +157,7 @@ test "a double click on a permit makes one move, which can replace a card on its
 // Here there are two slips, all three moves are allowed, and the choice lies where they did.
 fn open_on_a_phone() -> BrowserTab {
   tab = open_on_day(0)
-  tab.store(:local, "permit-office", playing.before_slips)
+  store_save(tab, playing.before_slips)
   tab.resize(375, 667)
   wait(2s)
   tab

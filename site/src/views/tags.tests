@@ -1,6 +1,8 @@
 // The "Would be in" tags, which the choice puts on the desk's cards.
 import test_tabs { BrowserTab, css, open_tab, wait }
-import ../playing { choose, draw, open_on_day, pick, point_at, seats_with, stamp, text_of }
+import ../playing {
+  choose, draw, open_on_day, pick, point_at, seats_with, stamp, stored_save, text_of,
+}
 
 with test_tabs
 
@@ -20,7 +22,7 @@ fn open_by_key(day: Int, file: Int = 3) -> BrowserTab {
 
 test "pointing at a permit tags the cards that would be in, and changes nothing" {
   tab = open_on_day(9)
-  saved = tab.stored(:local, "permit-office")
+  saved = stored_save(tab)
   point_away(tab)
   tab.press("e")
   expect tagged(tab) == []
@@ -33,7 +35,7 @@ test "pointing at a permit tags the cards that would be in, and changes nothing"
   expect tagged(tab) == [3, 5, 7]
   point_away(tab)
   expect tagged(tab) == [] and text_of(tab, "#day, #slips") == "9 of 48 | 1"
-  expect tab.stored(:local, "permit-office") == saved
+  expect stored_save(tab) == saved
 }
 
 test "the focus tags cards too, but the mouse wins" {
