@@ -46,6 +46,13 @@ pub fn open_on_day(day: Int, file: Int = 3, browser: Str = "tab") -> BrowserTab 
 
 pub fn draw(tab: BrowserTab) { tab.click(css("#draw")) }
 
+// Draws while storage is full, and then frees it.
+pub fn draw_unsaved(tab: BrowserTab) {
+  tab.set_storage_full(true)
+  draw(tab)
+  tab.set_storage_full(false)
+}
+
 // The click that comes at this place in a quick run, as the browser counts them.
 pub fn draw_in_run(tab: BrowserTab, count: Int) {
   tab.fire_event(css("#draw"), "click", detail: "{count}")
@@ -84,6 +91,10 @@ pub fn finish_hastily(tab: BrowserTab) {
 }
 
 pub fn text_of(tab: BrowserTab, selector: Str) -> Text { tab.texts(css(selector)).join(" | ") }
+
+pub fn day_shown(tab: BrowserTab) -> Int {
+  text_of(tab, "#day").cut(' ').0.to_int() else panic("the day is a number")
+}
 
 pub fn best_scores(tab: BrowserTab) -> Text {
   tab.click("New game")
