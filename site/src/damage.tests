@@ -1,9 +1,9 @@
 // What the page says and keeps when its save is damaged.
 import json
-import test_tabs { BrowserTab, css }
+import test_tabs { css }
 import ./playing {
-  best_scores, damaged_game, day_shown, draw, load_with, open_on_day, record_as_listed, stamp,
-  store_save, stored_save, text_of, unread_save, with_record,
+  best_scores, damaged_game, day_shown, draw, load_with, open_on_day, open_with_a_record,
+  record_as_listed, stamp, store_save, stored_save, text_of, unread_save, with_record,
 }
 import ./rules/career { Career, Record }
 
@@ -57,6 +57,20 @@ test "a game whose moves have a misspelled name, or break the rules, is reported
   tab.reload()
   expect best_scores(tab) == record_as_listed
   expect unread_save(tab) == damaged
+}
+
+test "a save that spends a slip that it doesn't have is reported, and only its scores are kept" {
+  set_time_limit(120s)
+  forged = with_record(`{"file":3,"moves":[{"expedite":"moat"},{"expedite":"dog"}],`)
+  tab = load_with(forged)
+  expect text_of(tab, ".alert")
+    == "Your saved game couldn't be read, but your best scores were kept. Playing starts afresh, "
+      + "and this browser keeps a copy of the old save."
+  expect text_of(tab, "#day") == "0 of 48" and tab.is_visible("File 20270301, to date")
+  draw(tab)
+  tab.reload()
+  expect stored_save(tab) == with_record(`{"file":20270301,"moves":["draw"],`)
+  expect unread_save(tab) == forged
 }
 
 test "scores that were salvaged while the browser's storage was full are saved once there's room" {
@@ -168,10 +182,6 @@ test "a save with two records for one file is set aside, and not erased" {
   draw(tab)
   expect text_of(tab, "#day, #score") == "1 of 48 | 0"
   expect unread_save(tab) == forged
-}
-
-fn open_with_a_record() -> BrowserTab {
-  load_with(with_record(`{"file":3,"moves":["draw","draw","draw","draw"],`))
 }
 
 test "a tab whose scores are damaged under it says that play goes on, and it does" {

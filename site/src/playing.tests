@@ -22,6 +22,9 @@ pub fn stored_save(tab: BrowserTab) -> Text? { tab.stored(:local, save_key) }
 // The damaged text that was last set aside.
 pub fn unread_save(tab: BrowserTab) -> Text? { tab.stored(:local, "{save_key}.unread") }
 
+// The last text that had an extra field, which Stet keeps.
+pub fn replaced_save(tab: BrowserTab) -> Text? { tab.stored(:local, "{save_key}.replaced") }
+
 // Writes the save as another tab would, or removes it.
 pub fn store_save(tab: BrowserTab, save: Str?, is_heard: Bool = true) {
   tab.store(:local, save_key, save, is_heard: is_heard)
@@ -118,6 +121,11 @@ pub const record_as_listed = "7 | 8 | 1,200"
 pub fn with_record(game_part: Str) -> Text { game_part + `"records":[` + record_of_1200 + "]}" }
 
 pub const damaged_game = with_record(`{"file":3,"moves":["dr?"],`)
+
+// Day 4 of file 3.
+pub fn open_with_a_record() -> BrowserTab {
+  load_with(with_record(`{"file":3,"moves":["draw","draw","draw","draw"],`))
+}
 
 // The first 39 days of a game of file 15, which uses no slips.
 const up_to_day_39 =

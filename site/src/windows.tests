@@ -2,8 +2,39 @@
 import random
 import test_tabs { BrowserTab, css, wait }
 import ./playing { damaged_game, load_with, open_on_day, pick, stamp, store_save, text_of }
+import ./views/layout { Shape }
 
 with test_tabs
+
+type Moves = below_the_desk | beside_the_desk
+
+test "on both sides of each boundary, a window gets its desk and its place for the moves" {
+  set_time_limit(120s)
+  tab = open_on_day(9)
+  for (width, height, shape, moves, choice_hides_draw) in [
+    (639, 667, Shape.tall, Moves.below_the_desk, true),
+    (640, 667, Shape.wide, Moves.below_the_desk, true),
+    (999, 667, Shape.wide, Moves.below_the_desk, true),
+    (666, 600, Shape.short, Moves.below_the_desk, true),
+    (559, 520, Shape.short, Moves.below_the_desk, true),
+    (667, 600, Shape.low, Moves.beside_the_desk, true),
+    (999, 666, Shape.low, Moves.beside_the_desk, true),
+    (560, 519, Shape.low, Moves.beside_the_desk, true),
+    (1000, 519, Shape.low, Moves.beside_the_desk, true),
+    (1000, 520, Shape.wide, Moves.beside_the_desk, false),
+    (1000, 666, Shape.wide, Moves.beside_the_desk, false),
+  ] {
+    tab.resize(width, height)
+    wait(1s)
+    expect tab.count(css(".blotter > svg[viewBox='0 0 {shape.width} {shape.height}']")) == 1
+    (desk, button) = (tab.bounding_box(css(".desk")), tab.bounding_box(css("#draw")))
+    expect (button.y >= desk.y + desk.height) == (moves == :below_the_desk)
+    expect (button.x >= desk.x + desk.width) == (moves == :beside_the_desk)
+    tab.press("e")
+    expect tab.is_visible(css(".choice")) and tab.is_visible(css("#draw")) == not choice_hides_draw
+    tab.press("escape")
+  }
+}
 
 const the_game = ".desk, #day, #slips, #score, #advice, #draw, #expedite, #stamp"
 

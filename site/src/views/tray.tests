@@ -1,5 +1,5 @@
 import test_tabs { css }
-import ../playing { draw, open_on_day, shred, text_of }
+import ../playing { draw, open_on_day, seats_with, shred, text_of }
 
 with test_tabs
 
@@ -28,4 +28,16 @@ test "the odds of shrinking count the cards that wouldn't replace one that expir
 
   // Three Holes would join and bring a Fence with them, and eleven other cards would join alone.
   expect text_of(tab, ".forecast p") == "3 of 37 would grow the circle, and 23 shrink it."
+}
+
+test "the odds and the advice both tell of a circle that's about to lose a card" {
+  tab = open_on_day(9, file: 5)
+  expect seats_with(tab, ".in-circle") == [2, 3, 4, 9]
+  expect text_of(tab, "#advice")
+    == "Part of the circle expires on the next draw, and it could shrink to 3."
+  expect text_of(tab, ".forecast p") == "10 of 39 would grow the circle, and 21 shrink it."
+  for _ in 0..3 { draw(tab) }
+  expect text_of(tab, "#advice")
+    == "Part of the circle expires on the next draw, and it could collapse."
+  expect text_of(tab, ".forecast p") == "5 of 36 would grow the circle, and 28 shrink it."
 }
