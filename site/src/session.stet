@@ -9,6 +9,7 @@ import ./rules/career { Career, Request }
 import ./rules/clerks
 import ./rules/game { Move }
 import ./rules/offers
+import ./rules/saves
 import ./rules/working_copy { WorkingCopy }
 
 const save_key = "permit-office"
@@ -23,7 +24,7 @@ var choice: OpenChoice? = none
 var working = WorkingCopy(Storage.get(:local, save_key), @first_file)
 
 // A slot whose save has failed takes in no other write, so this one is never read from.
-live writer = storage.slot(save_key, Career(@first_file), from_text: career.read_save)
+live writer = storage.slot(save_key, Career(@first_file), from_text: saves.sound_career)
 live other_tabs = storage.watch(save_key, on.outside_change: catch_up())
 
 pub live damage = @working.damage

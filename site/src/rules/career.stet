@@ -30,70 +30,12 @@ pub fn Career.new(file: FileNumber) -> Career {
   Career { file }
 }
 
-// Gives none if the save's game or its scores are damaged.
-pub fn read_save(save: Str) -> Career? {
-  claim if result is some(found) { json.try_decode<Career>(save) == found and found.is_lawful() }
-  claim if json.try_decode<Career>(save) is some(found) and found.is_lawful() {
-    (result is none) == (is_misnamed("moves", save) or is_misnamed("records", save))
-  }
-
-  found = try json.try_decode<Career>(save)
-  if is_misnamed("moves", save) or is_misnamed("records", save) { return none }
-  var replayed = Game(cards.shuffled(found.file)), is_lawful = true
-  spec start = replayed
-  for at, move in found.moves {
-    invariant replayed == replay(start, found.moves[..at])
-    invariant is_lawful == allows_each(start, found.moves[..at])
-
-    if not replayed.play(move) { is_lawful = false }
-  }
-
-  if is_lawful { found } else { none }
-}
-
-// A save may leave out either of its lists. But if it has one under a name that the page never
-// writes, then what's missing is taken to be there.
-fn is_misnamed(name: Str, save: Str) -> Bool {
-  parts = json.try_decode<Map<Text, json.RawJson>>(save) else return true
-  not parts.has(name)
-    and parts.any(
-      (other, value) => other is not "moves" | "records" and value.text().starts_with("[")
-    )
-}
-
-// A new game of this file, with the best scores from a save whose own game can't be read.
-pub fn salvage(save: Str, file: FileNumber) -> Career? {
-  claim (result is none)
-    == not (records_in(save) is some(found) and found.all_distinct(record => record.file))
-  claim if result is some(fresh) {
-    fresh.file == file and fresh.moves.is_empty() and records_in(save) == fresh.records
-  }
-
-  records = try records_in(save)
-  for index, record in records {
-    if records[..index].any(earlier => earlier.file == record.file) { return none }
-  }
+// A new game of this file, with the best scores of an earlier career.
+pub fn Career.afresh(file: FileNumber, records: [Record]) -> Career {
+  proved require records.all_distinct(record => record.file)
+  claim result.file == file and result.moves.is_empty() and result.records == records
 
   Career { file, records }
-}
-
-data Scores { records: List<Record>? = none }
-Scores is Json
-
-// The page writes the records last, so they can be read even if what's before them isn't JSON.
-fn records_in(save: Str) -> List<Record>? {
-  name = `"records"`
-  if save.cut_last_text(name).1 is some(rest)
-      and json.try_decode<Scores>("\{{name}{rest}") is some(scores) {
-    return scores.records else []
-  }
-
-  scores = try json.try_decode<Scores>(save)
-  if scores.records is some(records) { return records }
-
-  // They were left out, unless there's a record elsewhere, or a list that can't be the moves.
-  has_stray_list = is_misnamed("records", save) and not is_misnamed("moves", save)
-  if has_stray_list or save.contains("largest_circle") { none } else { [] }
 }
 
 // Everyone who plays on the same date gets the same file, such as 20270108.
@@ -118,6 +60,22 @@ spec fn allows_each(start: Game, moves: [Move]) -> Bool {
   last = moves.last() else return true
   earlier = moves[..moves.size - 1]
   allows_each(start, earlier) and replay(start, earlier).allows(last)
+}
+
+// Only a career that has just been read from a save can fail this.
+pub fn Career.obeys_the_rules(self) -> Bool {
+  claim result == @is_lawful()
+
+  var replayed = Game(cards.shuffled(@file)), is_lawful = true
+  spec start = replayed
+  for at, move in @moves {
+    invariant replayed == replay(start, @moves[..at])
+    invariant is_lawful == allows_each(start, @moves[..at])
+
+    if not replayed.play(move) { is_lawful = false }
+  }
+
+  is_lawful
 }
 
 pub fn Career.game(self) -> Game {

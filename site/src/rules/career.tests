@@ -1,6 +1,7 @@
 import random
 import ./cards { Permit }
 import ./model { Model }
+import ./saves
 
 test "the file of the day is its date" {
   expect time.Date.parse("2027-01-08").map(date => Int(file_of_the_day(date))) == 20270108
@@ -15,41 +16,6 @@ test "only a file's best finish is kept" {
   expect career.records.map(it => (Int(it.file), it.score)) == [(1, 500), (2, 300)]
 }
 
-test "scores are salvaged wherever they stand in a save, but only if they're whole" {
-  (first, second) =
-    (`{"file":7,"score":900,"largest_circle":9}`, `{"file":8,"score":20,"largest_circle":2}`)
-  both = `"records" : [` + "{first}, {second}]"
-  for save in ["\{{both},\"file\":0}", `{"moves":["records",dra,` + "{both}}"] {
-    expect salvage(save, 5)?.records.map(it => it.score) == [900, 20]
-  }
-
-  expect salvage(`{"file":0}`, 5) == Career { file: 5 }
-  for records in ["[{first},{first}]}", "[{first},{second},{first}]}", "[{first},", "[7]}", "7}"] {
-    expect salvage(`{"file":0,"records":` + records, 5) is none
-  }
-
-  for save in ["", "nonsense", "[]", "null", `{"file":3,"mov`] { expect salvage(save, 5) is none }
-}
-
-test "a save may leave out a list or have an extra field, but not have a list by another name" {
-  record = `{"file":7,"score":900,"largest_circle":9}`
-  for rest in ["", `,"moves":[]`, `,"note":"x"`, `,"moves":[],"records":[],"tags":[1]`] {
-    expect read_save(`{"file":3` + rest + `}`) == Career { file: 3 }
-  }
-
-  for (rest, are_scores_lost) in [
-    (`"mxves":["draw"]`, false),
-    (`"mxves":[],"records":[]`, false),
-    (`"moves":["draw"],"recxrds":[]`, true),
-    (`"recxrds":[` + record + `]`, true),
-    (`"mxves":[],"recxrds":[` + record + `]`, true),
-    (`"moves":["draw",` + record + `]`, true),
-  ] {
-    save = `{"file":3,` + rest + `}`
-    expect read_save(save) is none and (salvage(save, 5) is none) == are_scores_lost
-  }
-}
-
 test "a move that's refused isn't saved" {
   var career = Career { file: 3 }
   expect career.play(:draw) and not career.play(:stamp([42]))
@@ -60,11 +26,6 @@ test "an expedite is saved by its permit's name, and can't be taken back" {
   var career = Career { file: 3 }
   expect career.play(:expedite(:moat)) and not career.take_back()
   expect json.encode(career) == `{"file":3,"moves":[{"expedite":"moat"}],"records":[]}`
-}
-
-test "a forged save can't spend more slips than it has" {
-  forged = json.decode<Career>(`{"file":3,"moves":[{"expedite":"moat"},{"expedite":"dog"}]}`).game()
-  expect (forged.day, forged.slips, forged.slips_spent) == (1, 0, 1)
 }
 
 // Many of these moves aren't allowed. Good stamps are rare, so that the desk often fills.
@@ -123,5 +84,5 @@ test "a whole game, with refused moves and Take back, agrees with the model" (
   largest_circle = model.stamped_sizes.max() else 0
   expect career.records == [Record { file, score: model.score(), largest_circle }]
   expect not career.can_take_back()
-  expect read_save(json.encode(career)) == career
+  expect saves.read(json.encode(career)) == :sound(career)
 }

@@ -4,6 +4,7 @@ import json
 import ./cards { FileNumber }
 import ./career { Career, Request }
 import ./game { Game }
+import ./saves
 
 // The part of the stored text that can't be read. Without its scores, none of it is used, and a tab
 // that was already open plays on.
@@ -17,38 +18,54 @@ pub type WorkingCopy {
 }
   // Damage is always reported, and nothing else is.
   claim (@damage is not none)
-    == (not @is_own and @stored is some(text) and career.read_save(text) is none)
+    == (not @is_own and @stored is some(text) and saves.read(text) is not :sound(_))
   claim @career.is_lawful()
 
 pub fn WorkingCopy.new(stored: Text?, today: FileNumber) -> WorkingCopy {
   claim result.stored == stored and not result.is_own
-  claim if stored is some(text) and career.read_save(text) is some(found) { result.career == found }
+  claim if stored is some(text) {
+    match saves.read(text) {
+      :sound(found) => result.career == found
+      :damaged_game(records) =>
+        result.damage == :game and result.career == Career.afresh(today, records)
+      :damaged_scores =>
+        result.damage == :scores(is_playing_on: false) and result.career == Career(today)
+    }
+  }
 
-  var opened = WorkingCopy { career: Career(today) }
-  opened.catch_up(stored, today, is_unsaved: false)
-  if opened.damage is some(:scores(_)) { opened.damage = :scores(is_playing_on: false) }
-  opened
+  text = stored else return WorkingCopy { career: Career(today) }
+  match saves.read(text) {
+    :sound(found) => WorkingCopy { career: found, stored }
+    :damaged_game(records) => WorkingCopy {
+      career: Career.afresh(today, records),
+      stored,
+      damage: :game,
+    }
+    :damaged_scores => WorkingCopy {
+      career: Career(today),
+      stored,
+      damage: :scores(is_playing_on: false),
+    }
+  }
 }
 
 // Takes in what's stored now. `is_unsaved` says that the tab's own last save failed.
 pub fn WorkingCopy.catch_up(edit self, stored: Text?, today: FileNumber, is_unsaved: Bool) {
   claim @stored == stored and (stored == old @stored or not @is_own)
 
-  // Unsaved moves stand until something else is stored, and a save that can be read always wins.
+  // Unsaved moves stand until something else is stored.
   claim if stored == old @stored { identical(self, old self) }
-  claim if stored != old @stored and stored is some(text) and @damage is none {
-    career.read_save(text) == @career
-  }
 
-  // Damage to the game alone costs no best score, whether it's in the text or still unsaved.
-  claim if stored != old @stored and stored is some(text) and @damage is not none {
-    if career.salvage(text, today) is some(salvaged) {
-      @damage == :game
-        and @career.game() == salvaged.game()
-        and @career.keeps(salvaged.records)
+  // A save that can be read always wins. Damage to the game alone costs no best score, whether it's
+  // in the text or still unsaved.
+  claim if stored != old @stored and stored is some(text) {
+    match saves.read(text) {
+      :sound(newer) => @damage is none and @career == newer
+      :damaged_game(records) => @damage == :game
+        and @career.game() == Career(today).game()
+        and @career.keeps(records)
         and (not is_unsaved or @career.keeps(old @career.records))
-    } else {
-      @damage == :scores(is_playing_on: true) and @career == old @career
+      :damaged_scores => @damage == :scores(is_playing_on: true) and @career == old @career
     }
   }
 
@@ -62,13 +79,14 @@ pub fn WorkingCopy.catch_up(edit self, stored: Text?, today: FileNumber, is_unsa
     return
   }
 
-  if career.read_save(text) is some(newer) {
-    @career = newer
-  } else if career.salvage(text, today) is some(salvaged) {
-    @career = if is_unsaved { salvaged.with_best_of(@career.records) } else { salvaged }
-    @damage = :game
-  } else {
-    @damage = :scores(is_playing_on: true)
+  match saves.read(text) {
+    :sound(newer) => @career = newer
+    :damaged_game(records) => {
+      salvaged = Career.afresh(today, records)
+      @career = if is_unsaved { salvaged.with_best_of(@career.records) } else { salvaged }
+      @damage = :game
+    }
+    :damaged_scores => @damage = :scores(is_playing_on: true)
   }
 }
 
