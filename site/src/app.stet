@@ -3,6 +3,7 @@ import widgets/shortcuts
 import widgets/toasts
 import widgets/tooltips
 import ./commands
+import ./selection
 import ./session
 import ./sound
 import ./views/cabinet { Cabinet }
@@ -24,9 +25,9 @@ fn press(event: KeyEvent) {
   order = @listener.press(event, commands.all) else return
   match order {
     :draw => session.draw()
-    :expedite => session.open_choice()
+    :expedite => selection.open_choice()
     :stamp => session.stamp()
-    :put_back => if session.is_choosing { session.close_choice() } else { session.put_back() }
+    :put_back => if selection.is_choosing { selection.close_choice() } else { selection.put_back() }
     :take_back => session.take_back()
     :new_game => @panel = :cabinet
     :help => @panel = :handbook

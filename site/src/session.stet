@@ -1,5 +1,4 @@
-// The game that's being played, the cards that the player has picked out, and the choice of a
-// permit.
+// The game that's being played: its moves, and keeping it in the browser's storage.
 import json
 import locale
 import storage
@@ -8,22 +7,16 @@ import ./rules/cards { FileNumber, Permit }
 import ./rules/career { Career, Request }
 import ./rules/clerks
 import ./rules/game { Move }
-import ./rules/offers
 import ./rules/saves
 import ./rules/working_copy { WorkingCopy }
+import ./selection
 
 const save_key = "permit-office"
 
-// The permits that the mouse and the focus are on. They're forgotten when the choice closes.
-data OpenChoice { pointed_at: Permit? = none, focused: Permit? = none }
-
 var first_file = todays_file()
-var picked_ids: List<Int> = []
-var choice: OpenChoice? = none
-
 var working = WorkingCopy(Storage.get(:local, save_key), @first_file)
 
-// A slot whose save has failed takes in no other write, so this one is never read from.
+// A slot whose save has failed ignores other tabs, so this one only writes, and `catch_up` reads.
 live writer = storage.slot(save_key, Career(@first_file), from_text: saves.sound_career)
 live other_tabs = storage.watch(save_key, on.outside_change: catch_up())
 
@@ -33,14 +26,6 @@ pub live records = @working.career.records
 pub live current = @working.career.game()
 pub live can_take_back = @working.career.can_take_back()
 pub live circle = @current.circle()
-pub live picked = @current.desk.group(@picked_ids)
-
-// What the stamp would come down on.
-pub live proposed = if @picked.is_empty() { @circle } else { @picked }
-
-pub live is_choosing = @choice is not none
-live looked_at = if @choice is some(choice) { choice.pointed_at else choice.focused } else { none }
-pub live tagged = @looked_at.map(permit => offers.sure_to_be_in(@current, permit)) else []
 
 live rivals = clerks.rivals(@file)
 pub live standings = clerks.standings(@current, @rivals)
@@ -58,15 +43,21 @@ fn catch_up() {
   if @working.career != before { tidy() }
 }
 
+// The slot saves every move, and tells the player if it couldn't.
 fn save() {
-  // The slot won't replace damaged text that has half of a surrogate pair, or with the last value
-  // that it read.
-  if @working.damage is not none and Storage.set(:local, "{save_key}.unread", @working.stored) {
-    _ = Storage.set(:local, save_key, json.encode(@working.career))
-  }
-
+  if @working.damage is not none { replace_damaged_text() }
   @writer.set(@working.career)
   @working.note_save(Storage.get(:local, save_key))
+}
+
+// The slot can't be left to do this, since there are two cases where it writes nothing:
+// - The damaged text isn't valid Unicode. test/surrogate.py tries that.
+// - The move leads back to the last sound save, which the slot believes is still stored.
+fn replace_damaged_text() {
+  is_set_aside = Storage.set(:local, "{save_key}.unread", @working.stored)
+  if is_set_aside {
+    _ = Storage.set(:local, save_key, json.encode(@working.career))
+  }
 }
 
 // If this tab has fallen behind another, the request is refused, and the tab catches up.
@@ -88,16 +79,14 @@ pub fn open(number: FileNumber) -> ignorable Bool {
 fn play(move: Move) {
   before = copy @current
   if not submit(:play(move)) { return }
-  put_back()
-  @choice = none
+  selection.clear()
   effects.show(before, move)
   effects.make_sound(before, move, @current)
 }
 
-// Forgets whatever belonged to the position that was on the desk before.
+// For a jump to another position. A move is different, since it lets the leaving cards be seen off.
 fn tidy() {
-  put_back()
-  @choice = none
+  selection.clear()
   effects.clear()
 }
 
@@ -108,35 +97,12 @@ pub fn draw_again() {
   if not @current.is_circle_expiring() { draw() }
 }
 
-pub fn open_choice() {
-  if @choice is none and @current.can_expedite() { @choice = OpenChoice {} }
-}
-
-pub fn close_choice() {
-  @choice = none
-  Window.focus("expedite")
-}
-
-pub fn point_at(permit: Permit?) {
-  if edit @choice is some(choice) { choice.pointed_at = permit }
-}
-
-pub fn focus_on(permit: Permit?) {
-  if edit @choice is some(choice) { choice.focused = permit }
-}
-
 pub fn expedite(permit: Permit) { play(:expedite(permit)) }
 
-pub fn stamp() { play(:stamp(@proposed.map(paper => paper.card.id))) }
+pub fn stamp() { play(:stamp(selection.proposed.map(paper => paper.card.id))) }
 
 pub fn shred(id: Int) { play(:shred(id)) }
 
 pub fn take_back() {
   if submit(:take_back) { tidy() }
 }
-
-pub fn toggle_pick(id: Int) {
-  if @picked_ids.has(id) { @picked_ids.retain(other => other != id) } else { @picked_ids.push(id) }
-}
-
-pub fn put_back() { @picked_ids.clear() }

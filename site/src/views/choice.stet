@@ -1,6 +1,7 @@
 // The choice of a permit to send for.
 import icons { Icon }
 import ../rules/offers { Offer, Sizes }
+import ../selection
 import ../session
 import ./emblem { Emblem }
 
@@ -11,7 +12,7 @@ pub view Choice() {
     <div class="permits">
       for offer in offers.of(session.current) { <PermitButton offer={offer}/> }
     </div>
-    <button class="close ghost" aria-label="Close the choice" on.click={session.close_choice()}>
+    <button class="close ghost" aria-label="Close the choice" on.click={selection.close_choice()}>
       <Icon name={icons.x}/>
     </button>
   </section>
@@ -23,10 +24,10 @@ view PermitButton(offer: Offer) {
     data-permit={offer.permit.name}
     disabled={offer.sizes is none}
     on.click={session.expedite(offer.permit)}
-    on.pointerenter={if not event.touch { session.point_at(offer.permit) }}
-    on.pointerleave={if not event.touch { session.point_at(none) }}
-    on.focus={session.focus_on(offer.permit)}
-    on.blur={session.focus_on(none)}
+    on.pointerenter={if not event.touch { selection.point_at(offer.permit) }}
+    on.pointerleave={if not event.touch { selection.point_at(none) }}
+    on.focus={selection.focus_on(offer.permit)}
+    on.blur={selection.focus_on(none)}
   >
     <b style.background-color={emblem.color(offer.permit)}>
       <Emblem permit={offer.permit}/>

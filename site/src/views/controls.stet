@@ -2,6 +2,7 @@
 import icons { Icon }
 import ../rules/cards { deck }
 import ../rules/circles { can_stamp, payout }
+import ../selection
 import ../session
 import ../words/advice
 import ./choice { Choice }
@@ -24,18 +25,18 @@ pub view Totals() {
 }
 
 pub view Controls() {
-  <div class="controls" class.choosing={session.is_choosing}>
+  <div class="controls" class.choosing={selection.is_choosing}>
     <p id="advice" role="status">
-      {advice.about(session.current, session.picked)}
-      if not session.picked.is_empty() {
+      {advice.about(session.current, selection.picked)}
+      if not selection.picked.is_empty() {
         " "
-        <button class="link" on.click={session.put_back()}>"Put back"</button>
+        <button class="link" on.click={selection.put_back()}>"Put back"</button>
       }
     </p>
     <DrawButton/>
     <ExpediteButton/>
     <StampButton/>
-    if session.is_choosing { <Choice/> }
+    if selection.is_choosing { <Choice/> }
   </div>
 }
 
@@ -81,9 +82,9 @@ view ExpediteButton() {
   <button
     id="expedite"
     class="move"
-    aria-expanded={session.is_choosing}
+    aria-expanded={selection.is_choosing}
     disabled={not session.current.can_expedite()}
-    on.click={session.open_choice()}
+    on.click={selection.open_choice()}
   >
     <Icon name={icons.zap}/>
     <b>"Expedite"</b>
@@ -95,8 +96,8 @@ view ExpediteButton() {
 view StampButton() {
   var taps = Taps {}
 
-  size = session.proposed.size
-  is_ready = can_stamp(session.proposed)
+  size = selection.proposed.size
+  is_ready = can_stamp(selection.proposed)
 
   <button
     id="stamp"
@@ -112,7 +113,7 @@ view StampButton() {
     <small>
       if is_ready {
         "{payout(size)} points"
-      } else if session.picked.is_empty() {
+      } else if selection.picked.is_empty() {
         "No circle"
       } else {
         "Check your picks"

@@ -3,6 +3,7 @@ import icons { Icon }
 import ../effects
 import ../rules/circles { Paper, Seat, desk_size }
 import ../rules/links
+import ../selection
 import ../session
 import ./card_face { CardFace }
 import ./certificate { Certificate }
@@ -78,14 +79,14 @@ view WaitingCard(paper: Paper) {
     class="paper"
     class.in-circle={is_in_circle}
     aria-label={if is_in_circle { "{description}, in the circle" } else { description }}
-    aria-pressed={session.picked.has(paper)}
+    aria-pressed={selection.picked.has(paper)}
     disabled={session.current.is_over()}
-    on.click={session.toggle_pick(paper.card.id)}
+    on.click={selection.toggle_pick(paper.card.id)}
   >
     <CardFace paper={paper} beside={papers}/>
-    if session.picked.has(paper) { <span class="picked">"Picked"</span> }
+    if selection.picked.has(paper) { <span class="picked">"Picked"</span> }
   </button>
-  if session.tagged.has(paper) { <span class="tag">"Would be in"</span> }
+  if selection.tagged.has(paper) { <span class="tag">"Would be in"</span> }
   if session.current.is_jammed() {
     <button class="shred" aria-label="Shred {description}" on.click={session.shred(paper.card.id)}>
       <Icon name={icons.shredder}/>
