@@ -1,3 +1,5 @@
+/* app.css fits these to smaller windows. */
+
 .choice {
   grid-column: 1 / -1;
   display: grid;
@@ -45,29 +47,4 @@ button:focus-visible { outline: 2px solid var(--brass) }
 @media (hover: hover) {
   .permit:enabled:hover { border-color: var(--brass) }
   .close:hover { background: #ffffff26 }
-}
-
-/* In a small window there's no room below the moves, so the choice takes their place. */
-@media (max-width: 999px), (max-height: 519px) {
-  .choice { grid-row: 1 / -1; grid-template: "permits close" / 1fr auto; gap: 0; padding: 3px 0 3px 3px }
-  h2 { display: none }
-  .close { height: 100% }
-  .permits { gap: 3px }
-  .permit { height: 50px; font-size: min(0.78rem, 3.3vw) }
-}
-
-@media (max-width: 666px) and (min-height: 520px) and (max-height: 666px) {
-  .choice { padding-block: 2px }
-  .permits { gap: 2px }
-  .permit { height: 39px; padding-bottom: 0; font-size: min(0.72rem, 3.3vw) }
-}
-
-@media (min-width: 560px) and (max-height: 519px),
-  (min-width: 667px) and (max-width: 999px) and (max-height: 666px) {
-  .choice { grid-template: "title close" auto "permits permits" 1fr / 1fr auto; padding: 0 3px 3px }
-  .choice { align-self: end; height: min(100%, 320px) }
-  h2 { display: block; padding-inline-start: 3px; font-size: 0.8rem }
-  .close { height: 32px }
-  .permits { grid-template-columns: 1fr 1fr }
-  .permit { height: auto; min-height: 44px }
 }

@@ -1,3 +1,5 @@
+/* app.css fits these to smaller windows. */
+
 /* The totals look like the sign that says who's being served. */
 .totals {
   display: flex;
@@ -41,34 +43,5 @@ dd small { color: #cfc3a8; font-size: 0.55em; line-height: 1 }
 .move :global(svg) { justify-self: end; width: 18px; height: 18px }
 .move b { justify-self: start; font: 700 min(1.15rem, 4.8vw)/1.2 var(--font-heading) }
 .move small { grid-column: span 2; color: inherit; font-size: min(0.82rem, 3.6vw); line-height: 1.2 }
-
-@media (max-width: 999px), (max-height: 519px) {
-  .totals { order: -1; padding-block: 2px }
-  .controls { padding-top: 4px }
-  #advice { font-size: min(0.95rem, 3.7vw) }
-  .choosing > :is(#advice, .move) { display: none }
-}
-
-@media (max-width: 666px) and (min-height: 520px) and (max-height: 666px) {
-  .totals { padding-block: 0 }
-  dd { font-size: 1.1rem; line-height: 24px }
-  .controls { row-gap: 2px; padding-top: 0 }
-  #advice { min-height: 2.5em; font-size: min(0.875rem, 3.6vw); line-height: 1.25 }
-  .move { height: 46px }
-}
-
-/* Beside the low desk, the moves stay at the foot, so that longer advice doesn't shift them. */
-@media (min-width: 560px) and (max-height: 519px),
-  (min-width: 667px) and (max-width: 999px) and (max-height: 666px) {
-  .totals { grid-area: totals; padding-inline: 8px }
-  .totals div { flex-direction: column; gap: 0 }
-  .totals div:nth-child(2) { align-items: center }
-  .totals div:last-child { align-items: end }
-  dt { font-size: 0.65rem; letter-spacing: 0.03em }
-  dd { font-size: 1.1rem; line-height: 1.3 }
-  .controls { grid-area: controls; grid-template: 1fr auto auto auto / 1fr; gap: 4px; padding-top: 6px }
-  #advice { min-height: 0; font-size: 0.875rem; line-height: 1.25 }
-  .move { height: 46px }
-}
 
 @keyframes count-up { from { color: white; scale: 1.4 } }

@@ -5,41 +5,23 @@ import ../rules/circles { Paper, Seat, desk_size }
 import ../rules/links
 import ../selection
 import ../session
+import ../windows
 import ./card_face { CardFace }
 import ./certificate { Certificate }
-import ./layout { Shape }
+import ./layout
 import ./leaving { Approval, LeavingCard }
 import ./tape { Tape }
 import ./welcome { Welcome }
 
-var shape = shape_for_window()
-
-// app.css, controls.css and choice.css have the same queries.
-const low_window = "(min-width: 560px) and (max-height: 519px), "
-  + "(min-width: 667px) and (max-width: 999px) and (max-height: 666px)"
-
-const short_window = "(max-width: 666px) and (min-height: 520px) and (max-height: 666px)"
-
-fn shape_for_window() -> Shape {
-  if Window.matches_media(low_window) { return :low }
-  if Window.matches_media(short_window) { return :short }
-  if Window.size().0 < 640 { :tall } else { :wide }
-}
-
-task follow_window {
-  loop {
-    await Window.wait_for(["resize"])
-    @shape = shape_for_window()
-  }
-}
-
 pub view Desktop() {
+  shape = windows.desk_shape
+
   <section class="desk" aria-label="Your desk" tabindex="-1">
-    <div class="blotter" style.--width={@shape.width} style.--height={@shape.height}>
+    <div class="blotter" style.--width={shape.width} style.--height={shape.height}>
       for seat in 0..desk_size { <Place seat={seat}/> }
-      <Tape links={links.between(session.current.desk.papers)} shape={@shape}/>
+      <Tape links={links.between(session.current.desk.papers)} shape={shape}/>
       for departure in effects.departures {
-        if departure.fate == :approved { <Approval papers={departure.papers} shape={@shape}/> }
+        if departure.fate == :approved { <Approval papers={departure.papers} shape={shape}/> }
       }
       if session.current.day == 0 { <div class="overlay"><Welcome/></div> }
       if session.current.is_over() { <div class="overlay"><Certificate/></div> }
@@ -48,7 +30,7 @@ pub view Desktop() {
 }
 
 view Place(seat: Seat) {
-  at = @shape.seat(seat)
+  at = windows.desk_shape.seat(seat)
 
   <div
     class="place"

@@ -10,8 +10,8 @@ pub fn on_ring(index: Int, count: Int, radius: F64) -> Point {
   Point { x: (radius * angle.sin()).round(), y: (-radius * angle.cos()).round() }
 }
 
-// A phone gets the tall desk, the short one if that doesn't fit, or the low one if it's held
-// sideways. The short desk's middle is a little high, so that no two pins meet.
+// app.css says which window gets which desk, and its `--desk-ratio` follows these proportions.
+// The short desk's middle is a little high, so that no two pins meet.
 pub table Shape | width: F64 | height: F64 | middle_y: F64 {
   wide          | 1000.0     | 770.0       | 385.0
   tall          | 600.0      | 790.0       | 395.0
