@@ -2,10 +2,16 @@
 import ./cards { Card }
 import ./circles { payout }
 import ./game { Game }
+import ./spans { Span }
 
-// How many of the unseen cards would leave the largest circle larger, the same size or smaller.
-// `worst` is the least that it could shrink to, or its size today if it can't shrink.
-pub data Forecast { grows: Int, holds: Int, shrinks: Int, worst: Int }
+pub data Forecast {
+  // How many of the unseen cards would leave the largest circle larger, the same size or smaller.
+  grows: Int,
+  holds: Int,
+  shrinks: Int,
+  worst: Int,   // The least that it could shrink to, or its size today if it can't shrink.
+  gain: Span?,  // What it would pay, over the cards that would grow it, if any would.
+}
 
 pub fn of(current: Game) -> Forecast? {
   claim (result is none) == not current.can_draw()
@@ -17,64 +23,49 @@ pub fn of(current: Game) -> Forecast? {
   claim if result is some(odds) { (odds.shrinks > 0) == (odds.worst < current.circle().size) }
 
   // That size is the least that a card would really leave.
-  claim if result is some(odds) { is_worst(odds.worst, current, current.unseen()) }
+  claim if result is some(odds) { is_worst(odds.worst, current) }
+  claim if result is some(odds) { is_gain(odds.gain, current) }
 
   if not current.can_draw() { return none }
   today = current.circle().size
-  var odds = Forecast { grows: 0, holds: 0, shrinks: 0, worst: today }
-  unseen = current.unseen()
-  for at, card in unseen {
-    invariant is_worst(odds.worst, current, unseen[..at])
-
-    tomorrow = current.desk.circle_with(card).size
-    odds.worst = min(odds.worst, tomorrow)
-    if tomorrow > today {
-      odds.grows += 1
-    } else if tomorrow == today {
-      odds.holds += 1
-    } else {
-      odds.shrinks += 1
-    }
+  sizes = current.unseen().map(card => current.desk.circle_with(card).size)
+  payouts = sizes.filter(size => size > today).map(size => payout(size))
+  prove every paid in payouts {
+    any card in current.unseen() { would_pay(current, card) == paid }
   }
 
-  odds
+  prove every card in current.unseen() {
+    if would_pay(current, card) is some(paid) { payouts.has(paid) }
+  }
+
+  Forecast {
+    grows: sizes.count(size => size > today),
+    holds: sizes.count(size => size == today),
+    shrinks: sizes.count(size => size < today),
+    worst: sizes.filter(size => size < today).min() else today,
+    gain: spans.of(payouts),
+  }
 }
 
-spec fn is_worst(size: Int, current: Game, cards: [Card]) -> Bool {
-  require current.can_draw() and every card in cards { current.unseen().has(card) }
+spec fn is_worst(size: Int, current: Game) -> Bool {
+  require current.can_draw()
 
   size <= current.circle().size
-    and (every card in cards { size <= current.desk.circle_with(card).size })
+    and (every card in current.unseen() { size <= current.desk.circle_with(card).size })
     and (size == current.circle().size
-      or any card in cards { size == current.desk.circle_with(card).size })
+      or any card in current.unseen() { size == current.desk.circle_with(card).size })
 }
 
-// The least and the most that the circle would pay, over the unseen cards that would grow it.
-pub data Gain { least: Int, most: Int }
+// Each card that would grow the circle pays within the span, and both ends are reached.
+spec fn is_gain(gain: Span?, current: Game) -> Bool {
+  require current.can_draw()
 
-// Gives none if the next draw can't grow the circle.
-pub fn gain(current: Game) -> Gain? {
-  claim if current.can_draw() {
-    if result is some(points) {
-      (any card in current.unseen() { would_pay(current, card) == points.least })
-        and (any card in current.unseen() { would_pay(current, card) == points.most })
-        and every card in current.unseen() {
-          if would_pay(current, card) is some(paid) { points.least <= paid <= points.most }
-        }
-    } else {
-      every card in current.unseen() { would_pay(current, card) is none }
+  points = gain else return every card in current.unseen() { would_pay(current, card) is none }
+  (any card in current.unseen() { would_pay(current, card) == points.least })
+    and (any card in current.unseen() { would_pay(current, card) == points.most })
+    and every card in current.unseen() {
+      if would_pay(current, card) is some(paid) { points.least <= paid <= points.most }
     }
-  } else {
-    result is none
-  }
-
-  if not current.can_draw() { return none }
-  today = current.circle().size
-  payouts = current.unseen()
-    .map(card => current.desk.circle_with(card).size)
-    .filter(size => size > today)
-    .map(size => payout(size))
-  Gain { least: try payouts.min(), most: try payouts.max() }
 }
 
 // What the circle would pay if this card came next, or none if it wouldn't be larger.
@@ -89,7 +80,7 @@ spec fn would_pay(current: Game, card: Card) -> Int? {
 pub proof fn gain_keeps_its_word(current: Game) {
   spec size = current.after(:draw).circle().size
   claim if size > current.circle().size {
-    gain(current) is some(points) and points.least <= payout(size) <= points.most
+    of(current)?.gain is some(points) and points.least <= payout(size) <= points.most
   }
 
   if current.can_draw() {
@@ -99,9 +90,9 @@ pub proof fn gain_keeps_its_word(current: Game) {
 }
 
 // Two games that differ in the in-tray's order get the same figures.
-pub proof fn gives_nothing_away(first: Game, second: Game) {
+pub proof fn forecast_hides_the_order(first: Game, second: Game) {
   require first.desk == second.desk and is_permutation(first.in_tray(), second.in_tray())
-  claim of(first)?.worst == of(second)?.worst and gain(first) == gain(second)
+  claim of(first) == of(second)
 
   game.unseen_hides_the_order(first, second)
 }

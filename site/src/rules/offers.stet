@@ -3,12 +3,11 @@ import ./cards { Card, Permit }
 import ./circles { Paper }
 import ./desk { Desk }
 import ./game { Game }
+import ./spans { Span }
 
-// The sizes that the largest circle could have once one of a permit's cards has been drawn.
-pub data Sizes { least: Int, greatest: Int }
-
-// A permit that has no cards left has no sizes.
-pub data Offer { key permit: Permit, left: Int, sizes: Sizes? }
+// `sizes` spans what the largest circle could be once one of the permit's cards has been drawn. A
+// permit that has no cards left has none.
+pub data Offer { key permit: Permit, left: Int, sizes: Span? }
 
 // An offer for each permit, from Dog to Noise, or none at all if a slip can't be spent.
 pub fn of(current: Game) -> List<Offer> {
@@ -34,17 +33,17 @@ pub fn of(current: Game) -> List<Offer> {
 }
 
 // Each of the permit's cards would give a size in the range, and both ends are reached.
-spec fn is_range(sizes: Sizes, permit: Permit, desk: Desk, unseen: [Card]) -> Bool {
+spec fn is_range(sizes: Span, permit: Permit, desk: Desk, unseen: [Card]) -> Bool {
   require has_room_for(desk, unseen)
 
   (every card in unseen {
-    card.grant != permit or sizes.least <= desk.circle_with(card).size <= sizes.greatest
+    card.grant != permit or sizes.least <= desk.circle_with(card).size <= sizes.most
   })
     and (any card in unseen {
       card.grant == permit and desk.circle_with(card).size == sizes.least
     })
     and any card in unseen {
-      card.grant == permit and desk.circle_with(card).size == sizes.greatest
+      card.grant == permit and desk.circle_with(card).size == sizes.most
     }
 }
 
@@ -61,11 +60,7 @@ fn offer(permit: Permit, desk: Desk, unseen: [Card]) -> Offer {
   claim if result.sizes is some(sizes) { is_range(sizes, permit, desk, unseen) }
 
   sizes = unseen.filter(card => card.grant == permit).map(card => desk.circle_with(card).size)
-  if sizes.min() is some(least) and sizes.max() is some(greatest) {
-    return Offer { permit, left: sizes.size, sizes: Sizes { least, greatest } }
-  }
-
-  Offer { permit, left: 0, sizes: none }
+  Offer { permit, left: sizes.size, sizes: spans.of(sizes) }
 }
 
 // The waiting papers that would be in the circle whichever of the permit's cards came. Going by the
@@ -116,7 +111,7 @@ proof fn expedite_brings_an_unseen_card(current: Game, permit: Permit) {
 pub proof fn keep_their_word(current: Game, chosen: Offer) {
   require of(current).has(chosen)
   claim if chosen.sizes is some(sizes) {
-    sizes.least <= current.after(:expedite(chosen.permit)).circle().size <= sizes.greatest
+    sizes.least <= current.after(:expedite(chosen.permit)).circle().size <= sizes.most
   }
 
   expedite_brings_an_unseen_card(current, chosen.permit)
@@ -134,7 +129,7 @@ pub proof fn tags_keep_their_word(current: Game, permit: Permit) {
 }
 
 // Two games that differ in the in-tray's order get the same offers, and the same tags.
-pub proof fn give_nothing_away(first: Game, second: Game) {
+pub proof fn choice_hides_the_order(first: Game, second: Game) {
   require first.desk == second.desk and first.slips == second.slips
   require is_permutation(first.in_tray(), second.in_tray())
   claim of(first) == of(second)

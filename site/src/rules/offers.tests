@@ -6,10 +6,10 @@ import ./samples { drawn, ids }
 test "an offer allows for a card that expires, and spans what the permit's cards would give" {
   offers = of(drawn("dog>fence/2 fence>dog dog>fence dog>moat noise>dog", 2))
   expect offers[..2] == [
-    Offer { permit: :dog, left: 2, sizes: Sizes { least: 0, greatest: 2 } },
+    Offer { permit: :dog, left: 2, sizes: Span { least: 0, most: 2 } },
     Offer { permit: :fence, left: 0, sizes: none },
   ]
-  expect offers[7] == Offer { permit: :noise, left: 1, sizes: Sizes { least: 0, greatest: 0 } }
+  expect offers[7] == Offer { permit: :noise, left: 1, sizes: Span { least: 0, most: 0 } }
 }
 
 test "nothing is offered without a slip, room on the desk and a card to draw" {
@@ -65,7 +65,7 @@ test "on any day, the offers agree with the model, however the in-tray is shuffl
     expect of(game)[Int(it)] == Offer {
       permit: it,
       left: sizes.size,
-      sizes: sizes.last().map(greatest => Sizes { least: sizes[0], greatest }),
+      sizes: sizes.last().map(most => Span { least: sizes[0], most }),
     }
   }
 

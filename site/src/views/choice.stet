@@ -1,8 +1,9 @@
 // The choice of a permit to send for.
 import icons { Icon }
-import ../rules/offers { Offer, Sizes }
+import ../rules/offers { Offer }
 import ../selection
 import ../session
+import ../words/figures
 import ./emblem { Emblem }
 
 // The focus starts on the sheet and not on a permit, so that a stray Enter spends no slip.
@@ -35,11 +36,7 @@ view PermitButton(offer: Offer) {
     </b>
     <span class="left">"{offer.left} left"</span>
     if offer.sizes is some(sizes) {
-      <span class="circle">"Circle " <strong>{range(sizes)}</strong></span>
+      <span class="circle">"Circle " <strong>{figures.of(sizes)}</strong></span>
     }
   </button>
-}
-
-fn range(sizes: Sizes) -> Text {
-  if sizes.least == sizes.greatest { "{sizes.least}" } else { "{sizes.least} to {sizes.greatest}" }
 }

@@ -3,6 +3,7 @@ import ../rules/cards { Permit }
 import ../rules/circles { Paper, desk_size, payout }
 import ../rules/forecast
 import ../rules/game { Game }
+import ./figures
 
 pub fn about(current: Game, picked: [Paper]) -> Text {
   if not picked.is_empty() { return about_picked(current, picked) }
@@ -38,11 +39,10 @@ fn about_waiting(current: Game) -> Text {
     return "Part of the circle expires on the next draw, and it could {fate}."
   }
 
-  gain = forecast.gain(current)
+  gain = odds.gain
     else return "The circle is safe for another day, but the next card can't make it larger."
 
-  points = if gain.least == gain.most { "{gain.least}" } else { "{gain.least} to {gain.most}" }
-  "The circle is safe for another day. The next card could make it {points} points."
+  "The circle is safe for another day. The next card could make it {figures.of(gain)} points."
 }
 
 fn about_picked(current: Game, picked: [Paper]) -> Text {
