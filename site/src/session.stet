@@ -99,7 +99,7 @@ pub fn draw_again() {
 
 pub fn expedite(permit: Permit) { play(:expedite(permit)) }
 
-pub fn stamp() { play(:stamp(selection.proposed.map(paper => paper.card.id))) }
+pub fn stamp() { play(Move.stamp_of(selection.proposed)) }
 
 pub fn shred(id: Int) { play(:shred(id)) }
 

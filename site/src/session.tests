@@ -75,15 +75,15 @@ fn Sitting.check_controls(self) {
   expect @tab.is_enabled(css("#expedite")) == @model.can_expedite()
   expect @tab.count(css(".shred")) == if @model.can_shred() { 9 } else { 0 }
   expect @tab.count(css(".certificate")) == if @model.is_over() { 1 } else { 0 }
-  @check_offer(@model.largest(), refusal: "No circle")
+  @check_stamp_button(@model.largest(), refusal: "No circle")
 }
 
-fn Sitting.check_offer(self, group: [Card], refusal: Str = "Check your picks") {
+fn Sitting.check_stamp_button(self, group: [Card], refusal: Str = "Check your picks") {
   is_circle = model.is_circle(group)
   expect @tab.is_enabled(css("#stamp")) == is_circle
-  offer = "Stamp {group.size} | {model.points(group.size)} points"
+  label = "Stamp {group.size} | {model.points(group.size)} points"
   expect text_of(@tab, "#stamp b, #stamp small")
-    == if is_circle { offer } else { "Stamp | {refusal}" }
+    == if is_circle { label } else { "Stamp | {refusal}" }
 }
 
 test "after every move of a game, the page shows the model's desk and its largest circle" {
@@ -187,7 +187,7 @@ test "in any file, picked cards can be stamped just when the model says so" (
 
   for index, card in group {
     pick(sitting.tab, sitting.seat_of(card))
-    sitting.check_offer(group[..index + 1])
+    sitting.check_stamp_button(group[..index + 1])
   }
 
   sitting.check_desk()

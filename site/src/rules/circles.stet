@@ -17,6 +17,12 @@ pub fn Paper.days_left(self) -> Int {
 // The next draw would bring its age up to its term.
 pub spec fn Paper.is_on_last_day(self) -> Bool { @age + 1 >= @card.term }
 
+pub fn Paper.is_expiring(self) -> Bool {
+  claim result == @is_on_last_day()
+
+  @days_left() <= 1
+}
+
 pub fn at_seat(papers: [Paper], seat: Seat) -> Paper? {
   papers.first_where(paper => paper.seat == seat)
 }

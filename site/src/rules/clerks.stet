@@ -27,7 +27,7 @@ fn Clerk.play_through(self, file: FileNumber) -> Game {
 }
 
 fn Clerk.choose(self, current: Game) -> Move {
-  if @would_stamp(current) { return :stamp(current.circle().map(paper => paper.card.id)) }
+  if @would_stamp(current) { return Move.stamp_of(current.circle()) }
   if not current.can_draw() { return :shred(least_useful(current).card.id) }
   if worth_a_slip(current) is some(permit) { :expedite(permit) } else { :draw }
 }

@@ -18,13 +18,13 @@ pub fn Desk.new() -> Desk { Desk { papers: [] } }
 pub fn Desk.lasting(self) -> List<Paper> {
   claim result == @papers.filter(paper => not paper.is_on_last_day())
 
-  @papers.filter(paper => paper.days_left() > 1)
+  @papers.filter(paper => not paper.is_expiring())
 }
 
 pub fn Desk.expiring(self) -> List<Paper> {
   claim result == @papers.filter(paper => paper.is_on_last_day())
 
-  @papers.filter(paper => paper.days_left() <= 1)
+  @papers.filter(paper => paper.is_expiring())
 }
 
 // A full desk still has room if a paper expires as the next card arrives.

@@ -8,6 +8,8 @@ import ./desk { Desk }
 pub type Move = draw | stamp(List<Int>) | shred(Int) | expedite(Permit)
 pub Move is Json
 
+pub fn Move.stamp_of(papers: [Paper]) -> Move { :stamp(papers.map(paper => paper.card.id)) }
+
 pub fn Move.draws_a_card(self) -> Bool { self is :draw | :expedite(_) }
 
 pub const most_slips = 2
@@ -129,7 +131,7 @@ pub fn Game.is_circle_expiring(self) -> Bool {
     any later in @after(:draw).desk.papers { later.card == paper.card }
   }
 
-  @circle().any(paper => paper.days_left() == 1)
+  @circle().any(paper => paper.is_expiring())
 }
 
 pub fn Game.can_draw(self) -> Bool {

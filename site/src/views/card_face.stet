@@ -16,7 +16,7 @@ fn state_of(demand: Permit, papers: [Paper]) -> State {
 pub view CardFace(paper: Paper, beside: [Paper]) {
   card = paper.card
 
-  <span class="face" class.last-day={paper.days_left() == 1}>
+  <span class="face" class.last-day={paper.is_expiring()}>
     <span class="grant" style.background-color={emblem.color(card.grant)}>
       <Emblem permit={card.grant}/>
       <span><b>{card.grant.label}</b><small>"Permit"</small></span>
@@ -48,7 +48,7 @@ view Demand(permit: Permit, state: State) {
 }
 
 fn time_left(paper: Paper) -> Text {
-  if paper.days_left() == 1 { "Last day" } else { "{paper.days_left()} days" }
+  if paper.is_expiring() { "Last day" } else { "{paper.days_left()} days" }
 }
 
 // The same, for a screen reader.

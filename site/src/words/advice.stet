@@ -2,7 +2,7 @@
 import ../rules/cards { Permit }
 import ../rules/circles { Paper, desk_size, payout }
 import ../rules/forecast
-import ../rules/game { Game }
+import ../rules/game { Game, Move }
 import ./figures
 
 pub fn about(current: Game, picked: [Paper]) -> Text {
@@ -51,7 +51,7 @@ fn about_picked(current: Game, picked: [Paper]) -> Text {
   }
 
   whole = current.circle().size
-  if picked.size < whole and current.after(:stamp(picked.map(paper => paper.card.id))).is_over() {
+  if picked.size < whole and current.after(Move.stamp_of(picked)).is_over() {
     return "Stamping only these ends the game. The whole circle pays {payout(whole)} points."
   }
 
