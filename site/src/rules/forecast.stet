@@ -22,7 +22,7 @@ pub fn of(current: Game) -> Forecast? {
   // A warning that the circle could shrink always names a smaller size.
   claim if result is some(odds) { (odds.shrinks > 0) == (odds.worst < current.circle().size) }
 
-  // That size is the least that a card would really leave.
+  // Each figure is one that a card would really bring, and no card would bring one beyond it.
   claim if result is some(odds) { is_worst(odds.worst, current) }
   claim if result is some(odds) { is_gain(odds.gain, current) }
 
